@@ -1,0 +1,23 @@
+// The older Python register, legacy/wolf_register.py. legacy.py connects this port to it.
+import ./markers { Markers }
+
+// `unclear` means that two samples agree, but share too few markers to be called one animal.
+pub type Verdict = matching | unclear | conflicting
+
+// The verdict on the list at position `other`.
+pub data Link { other: Size, verdict: Verdict }
+
+pub data Animal { label: Text, samples: List<Text> }
+
+pub foreign type OldRegister
+
+// These calls only compute, and nothing else runs meanwhile, so they have no time limit.
+pub port Legacy {
+  // Compares each fresh list with all of the others. Most pairs conflict, so those are left out.
+  compare(fresh: [Markers], others: [Markers]) readonly -> List<List<Link>>
+
+  OldRegister.open() -> OldRegister
+  OldRegister.file(edit self, sample: Str, markers: Markers)
+  OldRegister.withdraw(edit self, sample: Str)
+  OldRegister.animals(self) readonly -> List<Animal>
+}

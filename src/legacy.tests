@@ -1,0 +1,58 @@
+// These tests call the real Python code.
+import ./markers
+
+const grey = "1/2 1/2 1/2 1/2 1/2 1/2 1/2"
+const brown = "1/2 1/2 1/2 1/2 1/2 1/2 3/3"
+const either = "1/2 1/2 1/2 1/2 1/2 1/2 -"
+
+fn links(first: Str, second: Str) -> List<Link> {
+  Legacy.compare([markers.parse(first)], [markers.parse(second)])[0]
+}
+
+fn register_of(results: [(Str, Str)]) -> OldRegister {
+  var register = OldRegister.open()
+  for (sample, text) in results { register.file(sample, markers.parse(text)) }
+  register
+}
+
+fn OldRegister.summary(self) -> Text {
+  @animals().map(animal => "{animal.label}={animal.samples.join("+")}").join(" ")
+}
+
+test "six shared markers are a match, and five are unclear" {
+  expect links(grey, either) == [Link { other: 0, verdict: :matching }]
+  expect links(either, "- 1/2 1/2 1/2 1/2 1/2 1/2") == [Link { other: 0, verdict: :unclear }]
+}
+
+test "one differing marker is a conflict, however few were read" {
+  expect links(grey, brown).is_empty()
+  expect links(grey, "- - - - - - 1/3").is_empty()
+}
+
+test "the order of a marker's alleles doesn't matter" {
+  expect links(grey, "2/1 1/2 1/2 1/2 1/2 1/2 2/1") == [Link { other: 0, verdict: :matching }]
+}
+
+test "a sample goes to the first plausible animal" {
+  expect register_of([("a", grey), ("b", brown), ("c", either)]).summary() == "U1=a+c U2=b"
+}
+
+test "an incomplete sample that comes first draws two wolves into one animal" {
+  var register = register_of([("c", either), ("a", grey), ("b", brown)])
+  expect register.summary() == "U1=c+a+b"
+  register.withdraw("c")
+  expect register.summary() == "U1=a+b"
+}
+
+test "a corrected sample keeps its animal" {
+  expect register_of([("a", grey), ("b", brown), ("b", grey)]).summary() == "U1=a U2=b"
+}
+
+test "a sample with too few markers waits for a better result" {
+  var register = register_of([("a", "1/2 - - - - - -")])
+  expect register.summary() == ""
+  register.file("a", markers.parse(grey))
+  expect register.summary() == "U1=a"
+  register.withdraw("a")
+  expect register.summary() == ""
+}

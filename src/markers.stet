@@ -1,0 +1,50 @@
+// A sample's genetic markers, written as in `120/124 - 98/98`, where `-` couldn't be read.
+
+pub type Allele = Int where it >= 1
+
+// The lengths of the two alleles at one marker, in either order.
+pub data Marker { first: Allele, second: Allele }
+
+// One entry for each marker on the lab's panel.
+pub type Markers = List<Marker?>
+
+pub data InvalidMarker { word: Text }
+
+pub fn parse(text: Str) -> Markers {
+  var markers = Markers()
+  for word in text.words() {
+    if word == "-" {
+      markers.push(none)
+    } else {
+      marker = parse_marker(word) else fail InvalidMarker { word }
+      markers.push(marker)
+    }
+  }
+
+  markers
+}
+
+fn parse_marker(word: Str) -> Marker? {
+  (first, second) = word.cut('/')
+  Marker { first: try parse_allele(first), second: try parse_allele(try second) }
+}
+
+fn parse_allele(digits: Str) -> Allele? { Allele.of(try digits.parse_digits(10)) }
+
+pub fn format(markers: Markers) -> Text {
+  markers.map(marker => if marker is some(m) { "{m.first}/{m.second}" } else { "-" }).join(" ")
+}
+
+pub fn count_read(markers: Markers) -> Int { markers.count(marker => marker is not none) }
+
+expect parse("120/124  -") == [Marker { first: 120, second: 124 }, none]
+expect count_read(parse("1/2 - 3/3")) == 2
+
+test "a marker is two positive lengths" {
+  word = each("120", "120/", "0/4", "-1/4", "1/2/3", "--", "1/99999999999999999999")
+  expect parse("1/2 {word}") fails InvalidMarker { .. }
+}
+
+test "markers read back as they were written" (markers: Markers) {
+  expect parse(format(markers)) == markers
+}
