@@ -1,0 +1,124 @@
+import ./legacy { Verdict }
+
+// The verdicts on a few samples, as a full square. The checks below read this, and not Evidence.
+data World { verdicts: List<List<Verdict>> }
+
+fn World.new(size: Int, verdict: fn(Int, Int) -> Verdict) -> World {
+  var verdicts = List.filled(size, List.filled(size, Verdict.matching))
+  for b in 0..size {
+    for a in 0..b {
+      verdicts[a][b] = verdict(a, b)
+      verdicts[b][a] = verdicts[a][b]
+    }
+  }
+
+  World { verdicts }
+}
+
+// Samples are digits, with 0 the most complete. "0=1" is a match, "0?1" is unclear, and pairs that
+// aren't listed conflict.
+fn world(size: Int, pairs: Str) -> World {
+  World.new(size, (a, b) => {
+    if pairs.contains("{a}={b}") { return :matching }
+    if pairs.contains("{a}?{b}") { :unclear } else { :conflicting }
+  })
+}
+
+fn World.groups(self) -> List<Group> {
+  var evidence = Evidence.new()
+  for a, row in @verdicts {
+    for b, verdict in row { evidence.record(a, b, verdict) }
+  }
+
+  group(evidence, List.filled_by(@verdicts.size, at => Sample(at))).map(g => g.sorted()).sorted()
+}
+
+fn World.has(self, verdict: Verdict, first: [Sample], second: [Sample]) -> Bool {
+  first.any(a => second.any(b => @verdicts[a][b] == verdict))
+}
+
+fn World.fits(self, sample: Sample, wolf: [Sample]) -> Bool {
+  @has(:matching, [sample], wolf) and not @has(:conflicting, [sample], wolf)
+}
+
+fn World.is_linked_by_matches(self, wolf: [Sample]) -> Bool {
+  var reached: List<Sample> = [wolf[0]]
+  for _ in wolf {
+    reached = wolf.filter(sample => @has(:matching, [sample], reached))
+  }
+
+  reached.size == wolf.size
+}
+
+fn World.check_rules(self) {
+  wolves = @groups()
+  for wolf in wolves {
+    expect not @has(:conflicting, wolf, wolf)
+    expect @is_linked_by_matches(wolf)
+    for other in wolves {
+      if other != wolf and @has(:matching, wolf, other) { expect @has(:conflicting, wolf, other) }
+    }
+  }
+
+  for sample in 0..@verdicts.size {
+    times_placed = wolves.sum(wolf => wolf.count(other => other == sample))
+    expect times_placed <= 1
+    if times_placed == 1 {
+      expect wolves.count(wolf => @fits(sample, wolf)) == 1
+    } else {
+      expect @has_reason_to_wait(sample, wolves)
+    }
+  }
+}
+
+// Either the sample fits two distinct wolves, or placing it would make some sample fit two.
+fn World.has_reason_to_wait(self, sample: Sample, wolves: [Group]) -> Bool {
+  joined = wolves.filter(wolf => @fits(sample, wolf)).flat_map(wolf => copy wolf) + [sample]
+  placed = wolves.filter(wolf => not @fits(sample, wolf)) + [joined]
+  @has(:conflicting, joined, joined)
+    or placed.any(wolf => wolf.any(member => placed.count(other => @fits(member, other)) > 1))
+}
+
+test "matching samples are one wolf, and others are not" {
+  expect world(0, "").groups().is_empty()
+  expect world(4, "0=2 1?3").groups() == [[0, 2], [1], [3]]
+}
+
+test "a sample that fits two distinct wolves is unresolved, whatever its rank" {
+  expect world(3, "0=2 1=2").groups() == [[0], [1]]
+  expect world(3, "0=1 1=2").groups() == [[0], [2]]
+  expect world(3, "0=1 0=2").groups() == [[1], [2]]
+}
+
+test "a sample joins two groups that nothing tells apart" {
+  expect world(3, "0?1 0=2 1=2").groups() == [[0, 1, 2]]
+}
+
+test "a sample doesn't fit a wolf if it conflicts with any of its samples" {
+  expect world(4, "0=2 1=3 2=3").groups() == [[0, 2], [1, 3]]
+}
+
+test "setting one sample aside doesn't cost the samples that it had kept apart" {
+  expect world(4, "0=1 0=2 1=3 2?3").groups() == [[0, 2], [1, 3]]
+}
+
+test "a ring of matches, which no grouping fully explains, still keeps the rules" {
+  world(5, "0=1 1=2 2=3 3=4 0=4").check_rules()
+}
+
+test "the rules hold for every set of verdicts on five samples" {
+  for code in 0..Int(3).pow(10) {
+    var digits = code
+    each_world = World.new(5, (_, _) => {
+      verdict = Verdict.all[digits % 3]
+      digits /= 3
+      verdict
+    })
+
+    each_world.check_rules()
+  }
+}
+
+test "the rules hold for any verdicts on twelve samples" (verdicts: [Verdict; 144]) {
+  World.new(12, (a, b) => verdicts[a * 12 + b]).check_rules()
+}
