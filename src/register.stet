@@ -1,0 +1,107 @@
+// The new register. It asks the Python comparison about each result, and regroups after each day.
+import time
+import ./evidence { Evidence, Sample }
+import ./grouping
+import ./legacy { Legacy }
+import ./markers { Markers }
+import ./roster { Label, Roster }
+import ./winter { News, Notice }
+
+pub type Register {
+  // The latest news of each sample, at the position that is its number.
+  latest: List<Notice> = [],
+  numbers: Map<Text, Sample> = Map(),
+  pub readonly evidence: Evidence = Evidence.new(),
+  pub readonly roster: Roster = Roster.new(),
+}
+
+// `tangled` means that placing the sample would leave it, or another, fitting two wolves.
+pub type Reason = too_few_markers | fits_several(List<Label>) | tangled
+pub data Unresolved { name: Text, reason: Reason }
+
+data Standing { sample: Sample, markers: Markers }
+
+// The notices are in order of date.
+pub fn Register.after(notices: [Notice]) -> Register {
+  var register = Register {}
+  for day in notices.chunks_by(notice => notice.date) {
+    register.update_evidence(Set.of(day.map(notice => register.file(notice))))
+    register.regroup(day[0].date)
+  }
+
+  register
+}
+
+fn Register.file(edit self, notice: Notice) -> Sample {
+  if @numbers.get(notice.sample) is some(sample) {
+    @latest[sample] = notice
+    return sample
+  }
+
+  sample = @latest.size
+  @numbers[notice.sample] = sample
+  @latest.push(notice)
+  sample
+}
+
+fn Register.update_evidence(edit self, changed: Set<Sample>) {
+  standing = @standing()
+  fresh = standing.filter(each => changed.has(each.sample))
+  links = Legacy.compare(fresh.map(each => each.markers), standing.map(each => each.markers))
+
+  @evidence.forget(changed)
+  for at, each in fresh {
+    for link in links[at] {
+      @evidence.record(each.sample, standing[link.other].sample, link.verdict)
+    }
+  }
+}
+
+fn Register.regroup(edit self, date: time.Date) {
+  // Ties go by name and not by number, so that the order of arrival has no say.
+  ranked = @standing()
+    .filter(each => @has_enough_markers(each.sample))
+    .sorted_by(each => (-markers.count_read(each.markers), @name(each.sample)))
+    .map(each => each.sample)
+  @roster.relabel(@evidence, grouping.group(@evidence, ranked), date)
+}
+
+// The samples that have a result which hasn't been withdrawn.
+fn Register.standing(self) -> List<Standing> {
+  var standing = List<Standing>()
+  for sample, notice in @latest {
+    if notice.news is :reported(read) { standing.push(Standing { sample, markers: read }) }
+  }
+
+  standing
+}
+
+// The comparison decides how many markers are enough: with fewer, a sample can't match itself.
+fn Register.has_enough_markers(self, sample: Sample) -> Bool {
+  @evidence.are_matching(sample, sample)
+}
+
+pub fn Register.name(self, sample: Sample) -> Str { @latest[sample].sample }
+
+pub fn Register.names(self, samples: [Sample]) -> List<Text> {
+  samples.map(sample => @latest[sample].sample).sorted()
+}
+
+// The standing samples that are in no wolf, by name.
+pub fn Register.unresolved(self) -> List<Unresolved> {
+  placed = Set.of(@roster.wolves.flat_map(wolf => wolf.samples))
+  @standing()
+    .filter(each => not placed.has(each.sample))
+    .map(each => Unresolved { name: @name(each.sample), reason: @reason(each.sample) })
+    .sorted_by(each => each.name[..])
+}
+
+fn Register.reason(self, sample: Sample) -> Reason {
+  if not @has_enough_markers(sample) { return :too_few_markers }
+  fitted = @roster.wolves.filter(wolf => @evidence.fits(sample, wolf.samples))
+  if fitted.any(a => fitted.any(b => @evidence.are_distinct(a.samples, b.samples))) {
+    :fits_several(fitted.map(wolf => wolf.label).sorted())
+  } else {
+    :tangled
+  }
+}
