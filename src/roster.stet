@@ -5,6 +5,13 @@ import ./evidence { Evidence, Group, Sample }
 // The number in a label such as W12.
 pub type Label = Int where it >= 1
 
+pub fn format_label(label: Label) -> Text { "W{label}" }
+
+pub fn parse_label(text: Str) -> Label? {
+  digits = try text.strip_prefix("W")
+  Label.of(try digits.parse_digits(10))
+}
+
 // `known_as` has the wolf's own label, and every retired label that leads to it.
 pub data Wolf { label: Label, samples: Group, known_as: Set<Label> }
 
