@@ -4,6 +4,7 @@ import system
 import ./register { Register }
 import ./report
 import ./roster
+import ./season
 import ./winter { Notice }
 
 // Counts wolves from their droppings.
@@ -13,6 +14,7 @@ data Options {
 }
 
 type Command =
+  | compare             // compare the old register's head count with the new one's
   | list                // list the wolves, the unresolved samples and the retired labels
   | trace(label: Text)  // show what became of a label, such as W12
 
@@ -35,6 +37,7 @@ fn trace_label(notices: [Notice], text: Str) -> Text {
 fn run(options: Options) {
   notices = read_winter(options.file)
   output = match options.command {
+    :compare => report.comparison(season.replay(notices))
     :list => report.listing(Register.after(notices))
     :trace(label) => trace_label(notices, label)
   }

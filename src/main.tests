@@ -16,6 +16,35 @@ fn expect_error(arguments: Str, exit_code: u8, message: Str) {
   expect run_command(arguments) == CommandResult { exit_code, stderr: "wolves: {message}\n" }
 }
 
+test "compare gives both head counts, and the wolves behind the difference" with scenarios {
+  with_tool(
+    () => expect_output(
+      "compare --file small.csv",
+      """
+        The old register counts 3 wolves. The new one counts 4, and leaves 2 samples unresolved.
+
+        Head counts at the end of each month
+                   old  new  difference
+          2026-11    3    3           0
+          2026-12    4    5          +1
+          2027-01    3    4          +1
+
+        Where they differ
+          +2 U1 is 3 wolves: W4, W5 and W7
+            U1 -> W4          lake
+            U1 -> W5          ridge
+            U1 -> W7          trail
+            U1 -> unresolved  bog
+          -1 U2 and U3 are one wolf: W2
+            U2 -> W2  road
+            U3 -> W2  ford
+
+        0 wolves matched one to one
+        """,
+    )
+  )
+}
+
 test "list shows the wolves, the unresolved samples and the retired labels" with scenarios {
   with_tool(
     () => expect_output(

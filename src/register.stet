@@ -2,9 +2,9 @@
 import time
 import ./evidence { Evidence, Sample }
 import ./grouping
-import ./legacy { Legacy }
+import ./legacy { Animal, Legacy }
 import ./markers { Markers }
-import ./roster { Label, Roster }
+import ./roster { Label, Roster, format_label }
 import ./winter { News, Notice }
 
 pub type Register {
@@ -21,15 +21,21 @@ pub data Unresolved { name: Text, reason: Reason }
 
 data Standing { sample: Sample, markers: Markers }
 
+pub fn Register.new() -> Register { Register {} }
+
 // The notices are in order of date.
 pub fn Register.after(notices: [Notice]) -> Register {
-  var register = Register {}
-  for day in notices.chunks_by(notice => notice.date) {
-    register.update_evidence(Set.of(day.map(notice => register.file(notice))))
-    register.regroup(day[0].date)
-  }
-
+  var register = Register.new()
+  for day in notices.chunks_by(notice => notice.date) { register.receive(day) }
   register
+}
+
+// Takes all of one day's notices.
+pub fn Register.receive(edit self, day: [Notice]) {
+  require not day.is_empty()
+
+  @update_evidence(Set.of(day.map(notice => @file(notice))))
+  @regroup(day[0].date)
 }
 
 fn Register.file(edit self, notice: Notice) -> Sample {
@@ -85,6 +91,13 @@ pub fn Register.name(self, sample: Sample) -> Str { @latest[sample].sample }
 
 pub fn Register.names(self, samples: [Sample]) -> List<Text> {
   samples.map(sample => @latest[sample].sample).sorted()
+}
+
+// The wolves as the old register would list them, with the oldest label first.
+pub fn Register.animals(self) -> List<Animal> {
+  @roster.wolves
+    .sorted_by(wolf => wolf.label)
+    .map(wolf => Animal { label: format_label(wolf.label), samples: @names(wolf.samples) })
 }
 
 // The standing samples that are in no wolf, by name.

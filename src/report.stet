@@ -1,7 +1,89 @@
 // Puts the registers' answers into words.
 import unicode
+import ./matchup { Match }
 import ./register { Reason, Register }
 import ./roster { Label, Retirement, Wolf, format_label }
+import ./season { Season }
+
+const pairs_per_line = 8
+
+// The two head counts, and the animals that account for the difference.
+pub fn comparison(season: Season) -> Text {
+  matches = matchup.match_up(season.old_animals, season.register.animals())
+  differing = matches.filter(each => not each.is_agreed())
+  [
+    head_counts(season),
+    differences(differing),
+    agreements(matches.filter(each => each.is_agreed())),
+  ].join("\n")
+}
+
+fn head_counts(season: Season) -> Text {
+  var rows: List<List<Text>> = [["", "old", "new", "difference"]]
+  for count in season.head_counts {
+    difference = signed(count.in_new - count.in_old)
+    rows.push(["{count.month}", "{count.in_old}", "{count.in_new}", difference])
+  }
+
+  old_total = season.old_animals.size.with_noun("wolf", "wolves")
+  new_total = season.register.roster.wolves.size.with_commas()
+  unresolved = season.register.unresolved().size.with_noun("sample")
+  "The old register counts {old_total}. The new one counts {new_total}, "
+    + "and leaves {unresolved} unresolved.\n\n"
+    + section("Head counts at the end of each month", rows, [:left, :right, :right, :right])
+}
+
+fn differences(matches: [Match]) -> Text {
+  if matches.is_empty() { return "The registers agree on every wolf.\n" }
+  blocks = matches
+    .sorted_by(each => -each.difference())
+    .map(each => section("{signed(each.difference())} {headline(each)}", sample_rows(each)))
+  "Where they differ\n{indented(blocks.join(""))}"
+}
+
+fn headline(each: Match) -> Text {
+  in_old = in_words(each.in_old.map(animal => animal.label))
+  in_new = in_words(each.in_new.map(animal => animal.label))
+  match (each.in_old.size, each.in_new.size) {
+    (_, 0) => "{in_old} has only unresolved samples"
+    (0, _) => "{in_new} isn't in the old register"
+    (1, count) => "{in_old} is {count} wolves: {in_new}"
+    (_, 1) => "{in_old} are one wolf: {in_new}"
+    else => "{in_old} are regrouped as {in_new}"
+  }
+}
+
+// Shows where each old animal's samples are in the new register.
+fn sample_rows(each: Match) -> List<List<Text>> {
+  var rows = List<List<Text>>()
+  for animal in each.in_old {
+    var left = animal.samples.sorted()
+    for wolf in each.in_new {
+      moved = left.filter(sample => wolf.samples.has(sample))
+      if not moved.is_empty() {
+        rows.push(row("{animal.label} -> {wolf.label}", moved.join(" ")))
+      }
+
+      left.retain(sample => not moved.has(sample))
+    }
+
+    if not left.is_empty() {
+      rows.push(row("{animal.label} -> unresolved", left.join(" ")))
+    }
+  }
+
+  rows
+}
+
+fn agreements(matches: [Match]) -> Text {
+  pairs = matches.map(each => "{each.in_old[0].label}={each.in_new[0].label}")
+  title = "{matches.size.with_noun("wolf", "wolves")} matched one to one"
+  section(title, pairs.chunks(pairs_per_line).map(line => copy line))
+}
+
+fn signed(number: Int) -> Text {
+  if number > 0 { "+{number}" } else { "{number}" }
+}
 
 // Every wolf with its samples, the unresolved samples, and the retired labels.
 pub fn listing(register: Register) -> Text {
@@ -80,9 +162,10 @@ fn in_words(items: [Text]) -> Text {
 
 fn row(name: Str, detail: Str) -> List<Text> { [name, detail] }
 
-fn section(title: Str, rows: [List<Text>]) -> Text {
-  lines = unicode.format_table(rows, []).lines().map(line => "  {line}\n")
-  "{title}\n{lines.join("")}"
+fn section(title: Str, rows: [List<Text>], alignments: [unicode.Align] = []) -> Text {
+  "{title}\n{indented(unicode.format_table(rows, alignments))}"
 }
+
+fn indented(text: Str) -> Text { text.lines().map(line => "  {line}\n").join("") }
 
 expect in_words(["W1", "W2", "W3"]) == "W1, W2 and W3"
