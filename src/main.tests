@@ -39,6 +39,11 @@ test "compare gives both head counts, and the wolves behind the difference" with
             U2 -> W2  road
             U3 -> W2  ford
 
+        Labels that the new register retired
+          2026-12-14  W1 split into W4 and W5 when lake was revised
+          2027-01-04  W6 was left with no samples when moose was withdrawn
+          2027-01-11  W3 merged into W2 when ford was revised
+
         0 wolves matched one to one
         """,
     )
@@ -74,7 +79,7 @@ test "trace follows a label that was split, merged, withdrawn or kept" with scen
     expect_output(
       "trace W1 --file small.csv",
       """
-        2026-12-14: W1 (bog lake ridge) was split into W4 and W5.
+        2026-12-14  W1 split into W4 and W5 when lake was revised
         W1 leads to W4 and W5.
           W4  lake
           W5  ridge
@@ -83,7 +88,7 @@ test "trace follows a label that was split, merged, withdrawn or kept" with scen
     expect_output(
       "trace W3 --file small.csv",
       """
-        2027-01-11: W3 (ford) was merged into W2.
+        2027-01-11  W3 merged into W2 when ford was revised
         W3 leads to W2.
           W2  ford road
         """,
@@ -91,7 +96,7 @@ test "trace follows a label that was split, merged, withdrawn or kept" with scen
     expect_output(
       "trace W6 --file small.csv",
       """
-        2027-01-04: W6 (moose) was retired with no wolf to replace it.
+        2027-01-04  W6 was left with no samples when moose was withdrawn
         W6 leads to no wolf.
         """,
     )

@@ -4,7 +4,7 @@ import ./evidence { Evidence, Sample }
 import ./grouping
 import ./legacy { Animal, Legacy }
 import ./markers { Markers }
-import ./roster { Label, Roster, format_label }
+import ./roster { Label, Retirement, Roster, format_label }
 import ./winter { News, Notice }
 
 pub type Register {
@@ -13,7 +13,12 @@ pub type Register {
   numbers: Map<Text, Sample> = Map(),
   pub readonly evidence: Evidence = Evidence.new(),
   pub readonly roster: Roster = Roster.new(),
+  // For each retired label, the changes on its last day that bore on it.
+  causes: Map<Label, List<Change>> = Map(),
 }
+
+pub type ChangeKind = reported | revised | withdrawn
+pub data Change { sample: Sample, kind: ChangeKind }
 
 // `tangled` means that placing the sample would leave it, or another, fitting two wolves.
 pub type Reason = too_few_markers | fits_several(List<Label>) | tangled
@@ -34,20 +39,37 @@ pub fn Register.after(notices: [Notice]) -> Register {
 pub fn Register.receive(edit self, day: [Notice]) {
   require not day.is_empty()
 
-  @update_evidence(Set.of(day.map(notice => @file(notice))))
+  changes = day.map(notice => @file(notice))
+  @update_evidence(Set.of(changes.map(change => change.sample)))
+
+  retired_before = @roster.retirements.size
   @regroup(day[0].date)
+  for retirement in @roster.retirements[retired_before..] {
+    @causes[retirement.wolf.label] = changes.filter(change => @bears_on(change.sample, retirement))
+  }
 }
 
-fn Register.file(edit self, notice: Notice) -> Sample {
+// A sample bears on a retirement if it's in the wolf or one of its heirs, or matches one that is.
+fn Register.bears_on(self, sample: Sample, retirement: Retirement) -> Bool {
+  heirs = @roster.wolves.filter(wolf => retirement.heirs.has(wolf.label))
+  involved = retirement.wolf.samples + heirs.flat_map(wolf => wolf.samples)
+  involved.any(other => other == sample or @evidence.are_matching(sample, other))
+}
+
+pub fn Register.causes_of(self, retirement: Retirement) -> [Change] {
+  @causes.get(retirement.wolf.label) else panic("causes are kept as each label is retired")
+}
+
+fn Register.file(edit self, notice: Notice) -> Change {
   if @numbers.get(notice.sample) is some(sample) {
     @latest[sample] = notice
-    return sample
+    return Change { sample, kind: if notice.news is :withdrawn { :withdrawn } else { :revised } }
   }
 
   sample = @latest.size
   @numbers[notice.sample] = sample
   @latest.push(notice)
-  sample
+  Change { sample, kind: :reported }
 }
 
 fn Register.update_evidence(edit self, changed: Set<Sample>) {

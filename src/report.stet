@@ -14,6 +14,7 @@ pub fn comparison(season: Season) -> Text {
   [
     head_counts(season),
     differences(differing),
+    history(season.register),
     agreements(matches.filter(each => each.is_agreed())),
   ].join("\n")
 }
@@ -75,6 +76,12 @@ fn sample_rows(each: Match) -> List<List<Text>> {
   rows
 }
 
+fn history(register: Register) -> Text {
+  lines = register.roster.retirements.map(retirement => retirement_line(register, retirement))
+  if lines.is_empty() { return "The new register never merged or split a wolf.\n" }
+  "Labels that the new register retired\n{indented(lines.join(""))}"
+}
+
 fn agreements(matches: [Match]) -> Text {
   pairs = matches.map(each => "{each.in_old[0].label}={each.in_new[0].label}")
   title = "{matches.size.with_noun("wolf", "wolves")} matched one to one"
@@ -116,22 +123,25 @@ pub fn trail(register: Register, label: Label) -> Text? {
   for retirement in register.roster.retirements {
     if not followed.has(retirement.wolf.label) { continue }
     followed.extend(retirement.heirs)
-    story.add("{retirement.date}: {retirement_sentence(register, retirement)}\n")
+    story.add(retirement_line(register, retirement))
   }
 
   if story.is_empty() { return none }
   story + section("{format_label(label)} {destination(register, label)}.", rows)
 }
 
-fn retirement_sentence(register: Register, retirement: Retirement) -> Text {
+fn retirement_line(register: Register, retirement: Retirement) -> Text {
   fate = match retirement.heirs.size {
-    0 => "was retired with no wolf to replace it"
-    1 => "was merged into {labels(retirement.heirs)}"
-    else => "was split into {labels(retirement.heirs)}"
+    0 => "was left with no samples"
+    1 => "merged into {labels(retirement.heirs)}"
+    else => "split into {labels(retirement.heirs)}"
   }
 
-  samples = register.names(retirement.wolf.samples).join(" ")
-  "{format_label(retirement.wolf.label)} ({samples}) {fate}."
+  causes = register.causes_of(retirement)
+    .map(change => { "{register.name(change.sample)} was {change.kind.name}" })
+
+  reason = if causes.is_empty() { "" } else { " when {in_words(causes)}" }
+  "{retirement.date}  {format_label(retirement.wolf.label)} {fate}{reason}\n"
 }
 
 fn destination(register: Register, label: Label) -> Text {

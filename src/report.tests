@@ -1,4 +1,5 @@
-import ./helpers { notices }
+import ./helpers { day, notices }
+import ./winter { Notice }
 
 fn compared(words: Str) -> Text { comparison(season.replay(notices(words))) }
 
@@ -23,4 +24,23 @@ test "an old animal whose samples are all unresolved is one wolf fewer" {
 test "swapped tubes are reported, though the head counts agree" {
   text = compared("a:111111 b:111111 c:222222 d:222222 b:222222 d:111111")
   expect text.contains("  0 U1 and U2 are regrouped as W3 and W4\n")
+}
+
+test "a retirement names only the day's notices that bore on it" {
+  later = notices("b:1111111 c:1111112 d:3333333").map(notice => Notice { ..notice, date: day(1) })
+  register = Register.after(notices("a:111111-") + later)
+  expect history(register)
+    .ends_with("W1 split into W2 and W3 when b was reported and c was reported\n")
+}
+
+test "a trail tells of each label on the way" {
+  register = Register.after(notices("a:111111 b:222222 c:333333 c b:111111 b:444444"))
+  expect trail(register, 2) == """
+    2026-11-05  W2 merged into W1 when b was revised
+    2026-11-06  W1 split into W4 and W5 when b was revised
+    W2 leads to W4 and W5.
+      W4  a
+      W5  b
+
+    """
 }
