@@ -1,5 +1,5 @@
 // These tests run the real main, and the real Python, on a simulated machine.
-import server/scenarios { CommandResult, run_command, start_command }
+import server/scenarios { CommandResult, run_command, start_command, write_file }
 
 const small: Str = embed "../examples/small.csv"
 
@@ -101,6 +101,24 @@ test "trace follows a label that was split, merged, withdrawn or kept" with scen
         """,
     )
     expect_output("trace W2 --file small.csv", "W2 is in use.\n  W2  ford road")
+  })
+}
+
+test "with no arguments, it compares the registers on an invented winter" with scenarios {
+  with_tool(() => {
+    expect run_command("").stdout.lines()[..2] == [
+      "In this invented winter, 38 wolves left 250 samples.",
+      "The old register counts 56 wolves. The new one counts 40, and leaves 24 samples unresolved.",
+    ]
+  })
+}
+
+test "an invented winter gives the same wolves when it's read from a file" with scenarios {
+  with_tool(() => {
+    write_file("saved.csv", run_command("notices --seed 9 --packs 2").stdout)
+    expect run_command("list --file saved.csv") == run_command("list --seed 9 --packs 2")
+    expect run_command("list --file saved.csv --seed 9").exit_code == 2
+    expect run_command("--packs 0").exit_code == 2
   })
 }
 

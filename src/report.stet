@@ -1,11 +1,17 @@
 // Puts the registers' answers into words.
 import unicode
+import ./invent { Invented }
 import ./matchup { Match }
 import ./register { Reason, Register }
 import ./roster { Label, Retirement, Wolf, format_label }
 import ./season { Season }
 
 const pairs_per_line = 8
+
+pub fn introduction(invented: Invented) -> Text {
+  wolves = invented.head_count().with_noun("wolf", "wolves")
+  "In this invented winter, {wolves} left {invented.wolf_of.size.with_noun("sample")}.\n"
+}
 
 // The two head counts, and the animals that account for the difference.
 pub fn comparison(season: Season) -> Text {
