@@ -1,5 +1,6 @@
 // What the comparison has said about each pair of samples.
 import ./legacy { Verdict }
+import ./rules
 
 // A sample's number in the register.
 pub type Sample = Size
@@ -35,13 +36,21 @@ pub fn Evidence.are_conflicting(self, a: Sample, b: Sample) -> Bool {
 
 // A sample fits a wolf if it conflicts with none of its samples, and matches at least one.
 pub fn Evidence.fits(self, sample: Sample, group: [Sample]) -> Bool {
+  claim result == rules.could_be(self, sample, group)
+
   group.all(other => not @are_conflicting(sample, other))
     and group.any(other => @are_matching(sample, other))
 }
 
 // Two wolves are distinct if a sample of one conflicts with a sample of the other.
 pub fn Evidence.are_distinct(self, first: [Sample], second: [Sample]) -> Bool {
+  claim result == rules.told_apart(self, first, second)
+
   first.any(a => second.any(b => @are_conflicting(a, b)))
+}
+
+pub fn Evidence.any_distinct(self, groups: [Group]) -> Bool {
+  groups.any(first => groups.any(second => first != second and @are_distinct(first, second)))
 }
 
 test "a verdict holds both ways round, until either sample is forgotten" {

@@ -1,16 +1,32 @@
 // Groups samples into wolves. It starts afresh each time, so no match outlives its evidence.
 import ./evidence { Evidence, Group, Sample }
+import ./grouping_lemmas as lemmas
+import ./rules { are_sound, are_unambiguous, fits_two, hold_only, is_accounted_for, is_placed }
 
-// `ranked` lists each sample once, with the most complete first. Any that the result leaves out are
+// `ranked` lists the samples with the most complete first. Any that the result leaves out are
 // unresolved.
 pub fn group(evidence: Evidence, ranked: [Sample]) -> List<Group> {
+  claim are_sound(evidence, result) and are_unambiguous(evidence, result)
+  claim hold_only(result, ranked)
+  claim every sample in ranked { is_accounted_for(evidence, result, sample) }
+
   var groups = settle(evidence, ranked)
 
   // A sample that was set aside may have lost its second wolf since. A placement can make room for
   // another, so this repeats until there are none.
   loop {
+    invariant are_sound(evidence, groups)
+      and are_unambiguous(evidence, groups)
+      and hold_only(groups, ranked)
+
     var has_changed = false
-    for sample in ranked {
+    for at, sample in ranked {
+      invariant are_sound(evidence, groups)
+        and are_unambiguous(evidence, groups)
+        and hold_only(groups, ranked)
+      invariant has_changed
+        or every done in ranked[..at] { is_accounted_for(evidence, groups, done) }
+
       if groups.any(group => group.has(sample)) { continue }
       var trial = groups
       if place(evidence, edit trial, sample) and torn_samples(evidence, trial, ranked).is_empty() {
@@ -26,37 +42,65 @@ pub fn group(evidence: Evidence, ranked: [Sample]) -> List<Group> {
 // Places the samples in order. One may be placed before the second wolf that it fits has appeared,
 // and others may be placed because of it. So it's set aside, and the work starts again.
 fn settle(evidence: Evidence, ranked: [Sample]) -> List<Group> {
-  var contenders = copy ranked
+  claim are_sound(evidence, result) and are_unambiguous(evidence, result)
+  claim hold_only(result, ranked)
+
+  var set_aside = Set<Sample>()
   loop {
     var groups = List<Group>()
-    for sample in contenders { _ = place(evidence, edit groups, sample) }
+    for sample in ranked {
+      invariant are_sound(evidence, groups) and hold_only(groups, ranked)
+
+      if set_aside.has(sample) or groups.any(group => group.has(sample)) { continue }
+      _ = place(evidence, edit groups, sample)
+    }
 
     torn = torn_samples(evidence, groups, ranked)
     if torn.is_empty() { return groups }
-    contenders.retain(sample => not torn.has(sample))
+    set_aside.extend(torn)
   }
 }
 
 // Makes one group of the sample and all the groups that it fits, unless two of those are distinct.
 fn place(evidence: Evidence, edit groups: List<Group>, sample: Sample) -> Bool {
-  var joined: Group = [sample], fitted = List<Int>()
-  for at, group in groups {
-    if not evidence.fits(sample, group) { continue }
-    if evidence.are_distinct(joined, group) { return false }
-    joined.extend(group)
-    fitted.push(at)
+  proved require are_sound(evidence, groups) and not is_placed(groups, sample)
+  claim result == not fits_two(evidence, old groups, sample)
+  claim groups == if result { rules.with_placed(evidence, old groups, sample) } else { old groups }
+  claim are_sound(evidence, groups)
+  claim every group in groups {
+    every member in group { member == sample or is_placed(old groups, member) }
   }
 
-  for _, at in reverse fitted { _ = groups.remove(at) }
-  groups.push(joined)
+  fitted = groups.filter(group => evidence.fits(sample, group))
+  if evidence.any_distinct(fitted) { return false }
+
+  proof lemmas.placing_keeps_rules(evidence, groups, sample)
+  groups.retain(group => not fitted.has(group))
+  groups.push(fitted.flat_map(group => group) + [sample])
   true
 }
 
 // Finds the samples that fit a group that's distinct from their own. The least complete go first,
 // so that a good sample isn't given up for its match with a doubtful one.
 fn torn_samples(evidence: Evidence, groups: [Group], ranked: [Sample]) -> List<Sample> {
+  proved require are_sound(evidence, groups) and hold_only(groups, ranked)
+  claim result.is_empty() == are_unambiguous(evidence, groups)
+
   var remaining = copy groups, torn = List<Sample>()
-  for _, sample in reverse ranked {
+  for at, sample in reverse ranked {
+    invariant if torn.is_empty() {
+      remaining == groups and every done in ranked[at..] {
+        every home in groups {
+          every other in groups {
+            if home.has(done) and rules.could_be(evidence, done, other) { other == home }
+          }
+        }
+      }
+    }
+
+    invariant torn.is_empty() or not are_unambiguous(evidence, groups)
+
+    proof lemmas.one_home(groups, sample)
     home = remaining.find_where(group => group.has(sample)) else continue
     if fits_rival(evidence, remaining, sample, remaining[home]) {
       remaining[home].retain(other => other != sample)
@@ -68,5 +112,7 @@ fn torn_samples(evidence: Evidence, groups: [Group], ranked: [Sample]) -> List<S
 }
 
 fn fits_rival(evidence: Evidence, groups: [Group], sample: Sample, home: [Sample]) -> Bool {
-  groups.any(group => evidence.fits(sample, group) and evidence.are_distinct(home, group))
+  groups.any(group => {
+    evidence.fits(sample, group) and group != home and evidence.are_distinct(home, group)
+  })
 }

@@ -134,7 +134,7 @@ pub fn Register.unresolved(self) -> List<Unresolved> {
 fn Register.reason(self, sample: Sample) -> Reason {
   if not @has_enough_markers(sample) { return :too_few_markers }
   fitted = @roster.wolves.filter(wolf => @evidence.fits(sample, wolf.samples))
-  if fitted.any(a => fitted.any(b => @evidence.are_distinct(a.samples, b.samples))) {
+  if @evidence.any_distinct(fitted.map(wolf => wolf.samples)) {
     :fits_several(fitted.map(wolf => wolf.label).sorted())
   } else {
     :tangled

@@ -1,0 +1,131 @@
+// Why the steps of the grouping keep its rules.
+import ./evidence { Evidence, Group, Sample }
+import ./rules {
+  are_apart_for_a_reason, are_consistent, are_disjoint, are_sound, conflict, could_be, is_placed,
+  told_apart,
+}
+
+pub proof fn one_home(groups: [Group], sample: Sample) {
+  require groups.count(group => group.has(sample)) <= 1
+  claim every first in groups {
+    every second in groups {
+      if first.has(sample) and second.has(sample) { first == second }
+    }
+  }
+
+  if groups.size > 0 {
+    one_home(groups[..groups.size - 1], sample)
+    count_range(groups[..groups.size - 1], group => group.has(sample))
+  }
+}
+
+pub proof fn flattening_keeps_samples(groups: [Group], sample: Sample) {
+  claim groups.flat_map(group => group).has(sample) == is_placed(groups, sample)
+
+  if groups.size > 0 { flattening_keeps_samples(groups[..groups.size - 1], sample) }
+}
+
+// `joined` is the sample together with every group that it fits, and no two of those conflict.
+pub spec fn is_join(evidence: Evidence, groups: [Group], sample: Sample, joined: [Sample]) -> Bool {
+  joined.has(sample)
+    and (every member in joined {
+      member == sample
+        or any group in groups { could_be(evidence, sample, group) and group.has(member) }
+    })
+    and (every group in groups {
+      if could_be(evidence, sample, group) {
+        every member in group { joined.has(member) }
+      }
+    })
+}
+
+pub proof fn joining_is_consistent(
+  evidence: Evidence,
+  groups: [Group],
+  sample: Sample,
+  joined: [Sample],
+) {
+  require is_join(evidence, groups, sample, joined)
+  require every first in groups {
+    every second in groups {
+      if could_be(evidence, sample, first) and could_be(evidence, sample, second) {
+        not told_apart(evidence, first, second)
+      }
+    }
+  }
+
+  claim not told_apart(evidence, joined, joined)
+}
+
+pub proof fn joining_stays_apart(
+  evidence: Evidence,
+  groups: [Group],
+  sample: Sample,
+  joined: [Sample],
+  other: Group,
+) {
+  require is_join(evidence, groups, sample, joined), are_apart_for_a_reason(evidence, groups)
+  require groups.has(other), not could_be(evidence, sample, other)
+  claim if rules.touch(evidence, joined, other) or rules.touch(evidence, other, joined) {
+    told_apart(evidence, joined, other) and told_apart(evidence, other, joined)
+  }
+}
+
+pub proof fn joining_is_disjoint(
+  evidence: Evidence,
+  groups: [Group],
+  sample: Sample,
+  joined: Group,
+  member: Sample,
+) {
+  require is_join(evidence, groups, sample, joined), not is_placed(groups, sample)
+  require groups.count(group => group.has(member)) <= 1
+  claim (groups.filter(group => not could_be(evidence, sample, group)) + [joined]).count(
+    group => group.has(member)
+  ) <= 1
+
+  one_home(groups, member)
+  kept = groups.filter(group => not could_be(evidence, sample, group))
+  prove kept.count(group => group.has(member)) <= 1
+  prove if joined.has(member) {
+    every group in kept { not group.has(member) }
+  }
+
+  count_range(kept, group => group.has(member))
+  count_join(kept, [joined], group => group.has(member))
+}
+
+pub proof fn placing_keeps_rules(evidence: Evidence, groups: [Group], sample: Sample) {
+  require are_sound(evidence, groups), not is_placed(groups, sample)
+  require not rules.fits_two(evidence, groups, sample)
+  claim are_disjoint(rules.with_placed(evidence, groups, sample))
+  claim are_consistent(evidence, rules.with_placed(evidence, groups, sample))
+  claim are_apart_for_a_reason(evidence, rules.with_placed(evidence, groups, sample))
+  claim every group in rules.with_placed(evidence, groups, sample) {
+    every member in group { member == sample or is_placed(groups, member) }
+  }
+
+  fitted = groups.filter(group => could_be(evidence, sample, group))
+  kept = groups.filter(group => not could_be(evidence, sample, group))
+  joined = fitted.flat_map(group => group) + [sample]
+  prove rules.with_placed(evidence, groups, sample) == kept + [joined]
+  prove every member: Sample {
+    joined.has(member) == (member == sample or is_placed(fitted, member))
+  } by {
+    flattening_keeps_samples(fitted, member)
+  }
+
+  prove is_join(evidence, groups, sample, joined)
+  joining_is_consistent(evidence, groups, sample, joined)
+  prove every other in kept {
+    if rules.touch(evidence, joined, other) or rules.touch(evidence, other, joined) {
+      told_apart(evidence, joined, other) and told_apart(evidence, other, joined)
+    }
+  } by {
+    joining_stays_apart(evidence, groups, sample, joined, other)
+  }
+
+  prove every member: Sample { (kept + [joined]).count(group => group.has(member)) <= 1 } by {
+    joining_is_disjoint(evidence, groups, sample, joined, member)
+  }
+}

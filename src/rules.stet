@@ -1,0 +1,96 @@
+// The rules that a grouping has to keep, as terms for claims. They read only the verdicts, and
+// share no other code with the grouping that they judge.
+import ./evidence { Evidence, Group, Sample }
+
+pub spec fn conflict(evidence: Evidence, a: Sample, b: Sample) -> Bool {
+  a != b and evidence.verdict(a, b) == :conflicting
+}
+
+pub spec fn could_be(evidence: Evidence, sample: Sample, wolf: [Sample]) -> Bool {
+  (every other in wolf { not conflict(evidence, sample, other) })
+    and (any other in wolf { evidence.verdict(sample, other) == :matching })
+}
+
+pub spec fn told_apart(evidence: Evidence, first: [Sample], second: [Sample]) -> Bool {
+  any a in first {
+    any b in second { conflict(evidence, a, b) }
+  }
+}
+
+pub spec fn touch(evidence: Evidence, first: [Sample], second: [Sample]) -> Bool {
+  any a in first {
+    any b in second { evidence.verdict(a, b) == :matching }
+  }
+}
+
+// No sample is in two wolves.
+pub spec fn are_disjoint(wolves: [Group]) -> Bool {
+  every sample: Sample { wolves.count(wolf => wolf.has(sample)) <= 1 }
+}
+
+// No wolf holds two samples that conflict.
+pub spec fn are_consistent(evidence: Evidence, wolves: [Group]) -> Bool {
+  every wolf in wolves { not told_apart(evidence, wolf, wolf) }
+}
+
+// No wolf holds a sample that fits another wolf.
+pub spec fn are_unambiguous(evidence: Evidence, wolves: [Group]) -> Bool {
+  every wolf in wolves {
+    every sample in wolf {
+      every other in wolves {
+        if could_be(evidence, sample, other) { other == wolf }
+      }
+    }
+  }
+}
+
+// One wolf isn't counted as two: matching samples are only kept apart by a conflict.
+pub spec fn are_apart_for_a_reason(evidence: Evidence, wolves: [Group]) -> Bool {
+  every first in wolves {
+    every second in wolves {
+      if first != second and touch(evidence, first, second) { told_apart(evidence, first, second) }
+    }
+  }
+}
+
+pub spec fn is_placed(wolves: [Group], sample: Sample) -> Bool {
+  any wolf in wolves { wolf.has(sample) }
+}
+
+pub spec fn fits_two(evidence: Evidence, wolves: [Group], sample: Sample) -> Bool {
+  any first in wolves {
+    any second in wolves {
+      could_be(evidence, sample, first)
+        and could_be(evidence, sample, second)
+        and told_apart(evidence, first, second)
+    }
+  }
+}
+
+// The wolves as they'd be if the sample and all those that it fits were one.
+pub spec fn with_placed(evidence: Evidence, wolves: [Group], sample: Sample) -> [Group] {
+  joined = wolves.filter(wolf => could_be(evidence, sample, wolf)).flat_map(wolf => wolf) + [sample]
+  wolves.filter(wolf => not could_be(evidence, sample, wolf)) + [joined]
+}
+
+// A sample is only left out if it fits two distinct wolves, or if placing it would leave some
+// sample fitting two.
+pub spec fn is_accounted_for(evidence: Evidence, wolves: [Group], sample: Sample) -> Bool {
+  is_placed(wolves, sample)
+    or fits_two(evidence, wolves, sample)
+    or not are_unambiguous(evidence, with_placed(evidence, wolves, sample))
+}
+
+// No wolf holds a sample that isn't one of these.
+pub spec fn hold_only(wolves: [Group], samples: [Sample]) -> Bool {
+  every wolf in wolves {
+    every sample in wolf { samples.has(sample) }
+  }
+}
+
+// What holds at every step of the grouping, while some samples may still be ambiguous.
+pub spec fn are_sound(evidence: Evidence, wolves: [Group]) -> Bool {
+  are_disjoint(wolves)
+    and are_consistent(evidence, wolves)
+    and are_apart_for_a_reason(evidence, wolves)
+}
