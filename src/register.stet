@@ -5,6 +5,7 @@ import ./grouping
 import ./legacy { Animal, Legacy }
 import ./markers { Markers }
 import ./roster { Label, Retirement, Roster, format_label }
+import ./rules
 import ./winter { News, Notice }
 
 pub type Register {
@@ -16,6 +17,8 @@ pub type Register {
   // For each retired label, the changes on its last day that bore on it.
   causes: Map<Label, List<Change>> = Map(),
 }
+  claim rules.are_sound(@evidence, @roster.wolves.map(wolf => wolf.samples))
+  claim rules.are_unambiguous(@evidence, @roster.wolves.map(wolf => wolf.samples))
 
 pub type ChangeKind = reported | revised | withdrawn
 pub data Change { sample: Sample, kind: ChangeKind }
@@ -40,10 +43,8 @@ pub fn Register.receive(edit self, day: [Notice]) {
   require not day.is_empty()
 
   changes = day.map(notice => @file(notice))
-  @update_evidence(Set.of(changes.map(change => change.sample)))
-
   retired_before = @roster.retirements.size
-  @regroup(day[0].date)
+  @regroup(Set.of(changes.map(change => change.sample)), day[0].date)
   for retirement in @roster.retirements[retired_before..] {
     @causes[retirement.wolf.label] = changes.filter(change => @bears_on(change.sample, retirement))
   }
@@ -72,26 +73,30 @@ fn Register.file(edit self, notice: Notice) -> Change {
   Change { sample, kind: :reported }
 }
 
-fn Register.update_evidence(edit self, changed: Set<Sample>) {
+fn Register.regroup(edit self, changed: Set<Sample>, date: time.Date) {
   standing = @standing()
+  compare_again(edit @evidence, standing, changed)
+
+  // Ties go by name and not by number, so that the order of arrival has no say.
+  ranked = standing
+    .filter(each => has_enough_markers(@evidence, each.sample))
+    .sorted_by(each => (-markers.count_read(each.markers), @latest[each.sample].sample[..]))
+    .map(each => each.sample)
+  groups = grouping.group(@evidence, ranked)
+  @roster.relabel(@evidence, groups, date)
+  prove @roster.wolves.map(wolf => wolf.samples) == groups
+}
+
+fn compare_again(edit evidence: Evidence, standing: [Standing], changed: Set<Sample>) {
   fresh = standing.filter(each => changed.has(each.sample))
   links = Legacy.compare(fresh.map(each => each.markers), standing.map(each => each.markers))
 
-  @evidence.forget(changed)
+  evidence.forget(changed)
   for at, each in fresh {
     for link in links[at] {
-      @evidence.record(each.sample, standing[link.other].sample, link.verdict)
+      evidence.record(each.sample, standing[link.other].sample, link.verdict)
     }
   }
-}
-
-fn Register.regroup(edit self, date: time.Date) {
-  // Ties go by name and not by number, so that the order of arrival has no say.
-  ranked = @standing()
-    .filter(each => @has_enough_markers(each.sample))
-    .sorted_by(each => (-markers.count_read(each.markers), @name(each.sample)))
-    .map(each => each.sample)
-  @roster.relabel(@evidence, grouping.group(@evidence, ranked), date)
 }
 
 // The samples that have a result which hasn't been withdrawn.
@@ -105,8 +110,8 @@ fn Register.standing(self) -> List<Standing> {
 }
 
 // The comparison decides how many markers are enough: with fewer, a sample can't match itself.
-fn Register.has_enough_markers(self, sample: Sample) -> Bool {
-  @evidence.are_matching(sample, sample)
+fn has_enough_markers(evidence: Evidence, sample: Sample) -> Bool {
+  evidence.are_matching(sample, sample)
 }
 
 pub fn Register.name(self, sample: Sample) -> Str { @latest[sample].sample }
@@ -132,7 +137,7 @@ pub fn Register.unresolved(self) -> List<Unresolved> {
 }
 
 fn Register.reason(self, sample: Sample) -> Reason {
-  if not @has_enough_markers(sample) { return :too_few_markers }
+  if not has_enough_markers(@evidence, sample) { return :too_few_markers }
   fitted = @roster.wolves.filter(wolf => @evidence.fits(sample, wolf.samples))
   if @evidence.any_distinct(fitted.map(wolf => wolf.samples)) {
     :fits_several(fitted.map(wolf => wolf.label).sorted())

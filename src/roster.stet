@@ -1,6 +1,7 @@
 // Gives the wolves labels that last from one grouping to the next, and remembers the retired ones.
 import time
 import ./evidence { Evidence, Group, Sample }
+import ./rules { replaces, share_a_sample }
 
 // The number in a label such as W12.
 pub type Label = Int where it >= 1
@@ -23,6 +24,20 @@ pub type Roster {
   pub readonly retirements: List<Retirement> = [],
   labels_issued: Int = 0,
 }
+  claim @labels_issued >= 0
+  claim every wolf in @wolves {
+    wolf.known_as.has(wolf.label) and wolf.label <= @labels_issued
+  }
+  // No two wolves have the same label.
+  claim every i, first in @wolves {
+    every j, second in @wolves { i == j or first.label != second.label }
+  }
+  // A retired label is never used again.
+  claim every retired in @retirements {
+    retired.wolf.known_as.has(retired.wolf.label)
+      and retired.wolf.label <= @labels_issued
+      and every wolf in @wolves { wolf.label != retired.wolf.label }
+  }
 
 pub fn Roster.new() -> Roster { Roster {} }
 
@@ -37,42 +52,117 @@ data Succession { wolf: Wolf, heirs: List<Int> }
 // Replaces the wolves with these groups. A wolf that carries on as one group keeps its label, and
 // if several become one, the oldest label stays. Every other label is retired.
 pub fn Roster.relabel(edit self, evidence: Evidence, groups: [Group], date: time.Date) {
+  claim @wolves.size == groups.size and every at, wolf in @wolves { wolf.samples == groups[at] }
+
+  // Whatever led to a wolf now leads to each of the wolves that replace it.
+  claim every earlier in old @wolves {
+    every wolf in @wolves {
+      if replaces(evidence, groups, wolf.samples, earlier.samples) {
+        inherits(wolf.known_as, earlier)
+      }
+    }
+  }
+
+  // Whatever led to a retired wolf leads to each wolf that holds one of its last samples.
+  claim every retired in old @retirements {
+    every wolf in @wolves {
+      if share_a_sample(wolf.samples, retired.wolf.samples) {
+        inherits(wolf.known_as, retired.wolf)
+      }
+    }
+  }
+
+  // No label just disappears.
+  claim every earlier in old @wolves {
+    (any wolf in @wolves { wolf.label == earlier.label })
+      or any retired in @retirements { retired.wolf == earlier }
+  }
+
   successions =
     @wolves.map(wolf => Succession { wolf, heirs: heirs(evidence, groups, wolf.samples) })
 
-  var wolves = List<Wolf>()
+  var wolves = List<Wolf>(), issued = @labels_issued
   for at, samples in groups {
-    label = kept_label(successions, at) else @issue_label()
+    invariant wolves.size == at and issued >= @labels_issued
+    invariant every i, wolf in wolves {
+      wolf.samples == groups[i] and wolf.known_as.has(wolf.label) and wolf.label <= issued
+    }
+
+    invariant every i, wolf in wolves {
+      wolf.label > @labels_issued
+        or any each in successions { each.wolf.label == wolf.label and each.heirs == [i] }
+    }
+
+    invariant every i, first in wolves {
+      every j, second in wolves { i == j or first.label != second.label }
+    }
+
+    invariant every i, wolf in wolves {
+      every each in successions {
+        if each.heirs.has(i) { inherits(wolf.known_as, each.wolf) }
+      }
+    }
+
+    invariant every wolf in wolves {
+      every retired in @retirements {
+        if share_a_sample(wolf.samples, retired.wolf.samples) {
+          inherits(wolf.known_as, retired.wolf)
+        }
+      }
+    }
+
+    label = kept_label(successions, at) else issue_label(edit issued)
     var known_as = inherited_labels(successions, @retirements, at, samples)
     known_as.add(label)
     wolves.push(Wolf { label, samples, known_as })
   }
 
-  for succession in successions {
-    if wolves.any(wolf => wolf.label == succession.wolf.label) { continue }
-    labels = succession.heirs.map(at => wolves[at].label).sorted()
-    @retirements.push(Retirement { date, wolf: succession.wolf, heirs: labels })
-  }
-
+  @retirements.extend(retire(successions, wolves, date))
   @wolves = wolves
+  @labels_issued = issued
 }
 
-fn Roster.issue_label(edit self) -> Label {
-  @labels_issued += 1
-  @labels_issued
+// Every label that led to `earlier` is one of these.
+spec fn inherits(labels: Set<Label>, earlier: Wolf) -> Bool {
+  every label in earlier.known_as { labels.has(label) }
+}
+
+fn issue_label(edit issued: Int) -> Label {
+  issued += 1
+  issued
+}
+
+fn retire(successions: [Succession], wolves: [Wolf], date: time.Date) -> List<Retirement> {
+  successions
+    .filter(each => not wolves.any(wolf => wolf.label == each.wolf.label))
+    .map(each => Retirement {
+      date,
+      wolf: each.wolf,
+      heirs: each.heirs.map(at => wolves[at].label),
+    })
 }
 
 // A wolf is replaced by the groups that hold its samples. If none does, it's replaced by those that
 // its unresolved samples fit.
 fn heirs(evidence: Evidence, groups: [Group], samples: [Sample]) -> List<Int> {
+  claim every at, group in groups { result.has(at) == replaces(evidence, groups, group, samples) }
+
   holders = positions(groups, group => overlap(group, samples))
+  prove every at, group in groups { holders.has(at) == share_a_sample(group, samples) }
+  prove if not holders.is_empty() { share_a_sample(groups[holders[0]], samples) }
   if not holders.is_empty() { return holders }
   positions(groups, group => samples.any(sample => evidence.fits(sample, group)))
 }
 
-fn positions(groups: [Group], is_wanted: fn([Sample]) -> Bool) -> List<Int> {
+fn positions(groups: [Group], is_wanted: pure fn([Sample]) -> Bool) -> List<Int> {
+  claim every at in result { 0 <= at < groups.size }
+  claim every at, group in groups { result.has(at) == is_wanted(group) }
+
   var found = List<Int>()
   for at, group in groups {
+    invariant every i in found { 0 <= i < at }
+    invariant every i in 0..at { found.has(i) == is_wanted(groups[i]) }
+
     if is_wanted(group) { found.push(at) }
   }
 
@@ -82,6 +172,10 @@ fn positions(groups: [Group], is_wanted: fn([Sample]) -> Bool) -> List<Int> {
 fn overlap(first: [Sample], second: [Sample]) -> Bool { first.any(sample => second.has(sample)) }
 
 fn kept_label(successions: [Succession], at: Int) -> Label? {
+  claim if result is some(label) {
+    any each in successions { each.wolf.label == label and each.heirs == [at] }
+  }
+
   successions.filter(each => each.heirs == [at]).map(each => each.wolf.label).min()
 }
 
@@ -93,6 +187,14 @@ fn inherited_labels(
   at: Int,
   samples: [Sample],
 ) -> Set<Label> {
+  claim every each in successions {
+    if each.heirs.has(at) { inherits(result, each.wolf) }
+  }
+
+  claim every retired in retirements {
+    if share_a_sample(samples, retired.wolf.samples) { inherits(result, retired.wolf) }
+  }
+
   var labels = Set<Label>()
   for succession in successions {
     if succession.heirs.has(at) { labels.add_all(succession.wolf.known_as) }

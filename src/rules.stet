@@ -1,5 +1,5 @@
-// The rules that a grouping has to keep, as terms for claims. They read only the verdicts, and
-// share no other code with the grouping that they judge.
+// The rules that the wolves have to keep, as terms for claims. They read only the verdicts, and
+// share no other code with what they judge.
 import ./evidence { Evidence, Group, Sample }
 
 pub spec fn conflict(evidence: Evidence, a: Sample, b: Sample) -> Bool {
@@ -93,4 +93,23 @@ pub spec fn are_sound(evidence: Evidence, wolves: [Group]) -> Bool {
   are_disjoint(wolves)
     and are_consistent(evidence, wolves)
     and are_apart_for_a_reason(evidence, wolves)
+}
+
+pub spec fn share_a_sample(first: [Sample], second: [Sample]) -> Bool {
+  any sample in first { second.has(sample) }
+}
+
+// `heir`, one of today's wolves, replaces `earlier` if it holds one of its samples. If no wolf
+// does, it's enough that one of those samples fits it.
+pub spec fn replaces(
+  evidence: Evidence,
+  wolves: [Group],
+  heir: [Sample],
+  earlier: [Sample],
+) -> Bool {
+  if any wolf in wolves { share_a_sample(wolf, earlier) } {
+    share_a_sample(heir, earlier)
+  } else {
+    any sample in earlier { could_be(evidence, sample, heir) }
+  }
 }
