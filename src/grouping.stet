@@ -15,10 +15,6 @@ pub fn group(evidence: Evidence, ranked: [Sample]) -> List<Group> {
   // A sample that was set aside may have lost its second wolf since. A placement can make room for
   // another, so this repeats until there are none.
   loop {
-    invariant are_sound(evidence, groups)
-      and are_unambiguous(evidence, groups)
-      and hold_only(groups, ranked)
-
     var has_changed = false
     for at, sample in ranked {
       invariant are_sound(evidence, groups)

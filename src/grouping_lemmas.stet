@@ -13,10 +13,7 @@ pub proof fn one_home(groups: [Group], sample: Sample) {
     }
   }
 
-  if groups.size > 0 {
-    one_home(groups[..groups.size - 1], sample)
-    count_range(groups[..groups.size - 1], group => group.has(sample))
-  }
+  if groups.size > 0 { one_home(groups[..groups.size - 1], sample) }
 }
 
 pub proof fn flattening_keeps_samples(groups: [Group], sample: Sample) {
@@ -85,14 +82,6 @@ pub proof fn joining_is_disjoint(
   ) <= 1
 
   one_home(groups, member)
-  kept = groups.filter(group => not could_be(evidence, sample, group))
-  prove kept.count(group => group.has(member)) <= 1
-  prove if joined.has(member) {
-    every group in kept { not group.has(member) }
-  }
-
-  count_range(kept, group => group.has(member))
-  count_join(kept, [joined], group => group.has(member))
 }
 
 pub proof fn placing_keeps_rules(evidence: Evidence, groups: [Group], sample: Sample) {

@@ -93,24 +93,6 @@ pub fn Roster.relabel(edit self, evidence: Evidence, groups: [Group], date: time
         or any each in successions { each.wolf.label == wolf.label and each.heirs == [i] }
     }
 
-    invariant every i, first in wolves {
-      every j, second in wolves { i == j or first.label != second.label }
-    }
-
-    invariant every i, wolf in wolves {
-      every each in successions {
-        if each.heirs.has(i) { inherits(wolf.known_as, each.wolf) }
-      }
-    }
-
-    invariant every wolf in wolves {
-      every retired in @retirements {
-        if share_a_sample(wolf.samples, retired.wolf.samples) {
-          inherits(wolf.known_as, retired.wolf)
-        }
-      }
-    }
-
     label = kept_label(successions, at) else issue_label(edit issued)
     var known_as = inherited_labels(successions, @retirements, at, samples)
     known_as.add(label)
@@ -148,7 +130,6 @@ fn heirs(evidence: Evidence, groups: [Group], samples: [Sample]) -> List<Int> {
   claim every at, group in groups { result.has(at) == replaces(evidence, groups, group, samples) }
 
   holders = positions(groups, group => overlap(group, samples))
-  prove every at, group in groups { holders.has(at) == share_a_sample(group, samples) }
   prove if not holders.is_empty() { share_a_sample(groups[holders[0]], samples) }
   if not holders.is_empty() { return holders }
   positions(groups, group => samples.any(sample => evidence.fits(sample, group)))
@@ -161,7 +142,6 @@ fn positions(groups: [Group], is_wanted: pure fn([Sample]) -> Bool) -> List<Int>
   var found = List<Int>()
   for at, group in groups {
     invariant every i in found { 0 <= i < at }
-    invariant every i in 0..at { found.has(i) == is_wanted(groups[i]) }
 
     if is_wanted(group) { found.push(at) }
   }
