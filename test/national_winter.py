@@ -1,0 +1,56 @@
+#!/usr/bin/env python3
+"""Runs the built program on a winter of Scandinavia's size, and checks its output against the markers."""
+import csv
+import os
+import re
+import subprocess
+from concurrent.futures import ThreadPoolExecutor
+
+
+def run(command):
+    arguments = [os.environ["PROGRAM"], command, "--packs", "70"]
+    return subprocess.run(arguments, check=True, capture_output=True, text=True).stdout
+
+
+def rows(section):
+    return {name: rest for name, *rest in map(str.split, section.splitlines()[1:])}
+
+
+with ThreadPoolExecutor() as pool:
+    notices, listing, comparison = pool.map(run, ["notices", "list", "compare"])
+
+latest = {row["sample"]: row["result"] for row in csv.DictReader(notices.splitlines())}
+results = {sample: result.split() for sample, result in latest.items() if result != "withdrawn"}
+wolves, unresolved, retired = map(rows, listing.split("\n\n"))
+assert len(results) > 2500 and len(wolves) > 400 and len(retired) > 100
+
+
+def fits(sample, wolf):
+    most_shared = 0
+    for other in wolves[wolf]:
+        shared = [(a, b) for a, b in zip(results[sample], results[other]) if "-" not in (a, b)]
+        if any(a != b for a, b in shared):
+            return False
+        most_shared = max(most_shared, len(shared))
+    return most_shared >= 6
+
+
+def labels_in(words):
+    return re.findall(r"W\d+", " ".join(words))
+
+
+# Each standing sample is listed once, and fits just the wolves that the listing says.
+placed = [(sample, [wolf]) for wolf, samples in wolves.items() for sample in samples]
+expected_fits = placed + [(sample, labels_in(reason)) for sample, reason in unresolved.items()]
+assert sorted(sample for sample, _ in expected_fits) == sorted(results)
+for sample, expected in expected_fits:
+    assert [wolf for wolf in wolves if fits(sample, wolf)] == expected, sample
+
+# Every label is either in use or retired, and a retired one leads only to those in use.
+assert sorted(int(label[1:]) for label in [*wolves, *retired]) == list(range(1, len(wolves) + len(retired) + 1))
+assert all(label in wolves for trail in retired.values() for label in labels_in(trail))
+
+# The differences that the comparison lists add up to the difference between the head counts.
+old_count, new_count = map(int, re.search(r"counts (\d+) wolves. The new one counts (\d+)", comparison).groups())
+assert new_count == len(wolves)
+assert sum(map(int, re.findall(r"^  ([+-]\d+) ", comparison, re.MULTILINE))) == new_count - old_count
