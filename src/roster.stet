@@ -43,6 +43,9 @@ pub fn Roster.new() -> Roster { Roster {} }
 
 // Returns the wolf that has this label, or the wolves that have replaced it.
 pub fn Roster.leads_to(self, label: Label) -> List<Wolf> {
+  claim every wolf in @wolves { result.has(wolf) == wolf.known_as.has(label) }
+  claim every wolf in result { @wolves.has(wolf) }
+
   @wolves.filter(wolf => wolf.known_as.has(label))
 }
 
@@ -72,7 +75,8 @@ pub fn Roster.relabel(edit self, evidence: Evidence, groups: [Group], date: time
     }
   }
 
-  // No label just disappears.
+  // No label just disappears, and no retirement is forgotten.
+  claim every retired in old @retirements { @retirements.has(retired) }
   claim every earlier in old @wolves {
     (any wolf in @wolves { wolf.label == earlier.label })
       or any retired in @retirements { retired.wolf == earlier }
