@@ -17,3 +17,21 @@
    or on any that were corrected or withdrawn.
 6. The report accounts for the whole difference between the two head counts, whatever the animals
    are called.
+
+## Other rules
+- The new register takes a day's notices together, so a result that's replaced on the same day never
+  moves a label. Rows may come in any order of dates, and within a day the later row wins.
+- Withdrawing a sample that has no standing result is a mistake in the file. A withdrawn sample may
+  be reported again.
+- In both registers, a sample with fewer than six markers starts no wolf. One with six or more that
+  matches nothing is a wolf of its own, even if nothing conflicts with it, so counts can run high.
+- Among equally complete samples, the one whose name sorts first is placed first.
+- Some rings and chains of matches have no grouping that places everything. A sample also stays
+  unresolved if placing it would leave any sample fitting two wolves.
+- A wolf keeps its label while it gains or loses samples. In a merge the oldest label stays. In a
+  split the label is retired, and each part gets a new one or that of the wolf it joins.
+- A wolf is replaced by those that hold its samples, or if none does, by those that its samples fit.
+- The old register keeps a revised sample with its animal, and stops counting an animal once all of
+  its samples are withdrawn.
+- Two animals match one to one if they share samples only with each other, even if the new register
+  leaves some of the old animal's samples unresolved.
