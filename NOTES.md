@@ -17,6 +17,7 @@
    or on any that were corrected or withdrawn.
 6. The report accounts for the whole difference between the two head counts, whatever the animals
    are called.
+7. Every merge and split names the notices behind it.
 
 ## Other rules
 - The new register takes a day's notices together, so a result that's replaced on the same day never
@@ -31,6 +32,9 @@
 - A wolf keeps its label while it gains or loses samples. In a merge the oldest label stays. In a
   split the label is retired, and each part gets a new one or that of the wolf it joins.
 - A wolf is replaced by those that hold its samples, or if none does, by those that its samples fit.
+- A retired label names each of that day's notices whose sample was linked to the wolf by a chain of
+  matches, before that day or after it. Some of them may have made no difference.
+- Any later result for a sample is called a revision, even after a withdrawal.
 - The old register keeps a revised sample with its animal, and stops counting an animal once all of
   its samples are withdrawn.
 - Two animals match one to one if they share samples only with each other, even if the new register

@@ -71,4 +71,5 @@ These hold of the new register, whatever verdicts Python gives (src/rules.stet h
   that the order of arrival doesn't change the wolves.
 - That a label leads to no other wolves, and which label is kept in a merge or a split.
 - That the matchup pairs the right animals.
+- That each merge and split names the notices behind it.
 - Reading files, inventing winters and the wording of reports.

@@ -34,6 +34,14 @@ pub fn Evidence.are_conflicting(self, a: Sample, b: Sample) -> Bool {
   a != b and @verdict(a, b) is :conflicting
 }
 
+pub fn Evidence.matches(self) -> List<(Sample, Sample)> {
+  @verdicts.filter_map((samples, verdict) => if verdict is :matching {
+    some(samples)
+  } else {
+    none
+  })
+}
+
 // A sample fits a wolf if it conflicts with none of its samples, and matches at least one.
 pub fn Evidence.fits(self, sample: Sample, group: [Sample]) -> Bool {
   claim result == rules.could_be(self, sample, group)

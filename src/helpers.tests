@@ -1,5 +1,6 @@
+import random { Rng }
 import time
-import ./markers
+import ./markers { Markers }
 import ./winter { News, Notice }
 
 pub fn day(number: Int) -> time.Date {
@@ -7,7 +8,7 @@ pub fn day(number: Int) -> time.Date {
 }
 
 // Each character is a marker, which is a digit for its two alleles or else `-`.
-pub fn panel(digits: Str) -> markers.Markers {
+pub fn panel(digits: Str) -> Markers {
   digits.bytes.map(c => c.to_digit(10).map(n => markers.Marker { first: n, second: n }))
 }
 
@@ -21,4 +22,63 @@ pub fn notices(words: Str) -> List<Notice> {
   }
 
   all
+}
+
+// The result that stands for each sample after these notices.
+pub fn final_results(all: [Notice]) -> Map<Text, Markers> {
+  var results = Map<Text, Markers>()
+  for notice in all {
+    match notice.news {
+      :reported(read) => results[notice.sample] = read
+      :withdrawn => _ = results.swap_remove(notice.sample)
+    }
+  }
+
+  results
+}
+
+// The markers that two results share, or none if they differ at any.
+pub fn shared_markers(first: Markers, second: Markers) -> Int? {
+  var count = 0
+  for at, marker in first {
+    if marker is none or second[at] is none { continue }
+    if marker != second[at] { return none }
+    count += 1
+  }
+
+  count
+}
+
+pub fn are_matching(first: Markers, second: Markers) -> Bool {
+  shared_markers(first, second) is some(count) and count >= 6
+}
+
+// A far harder winter than an invented one, with 120 notices about 40 samples of 12 markers. Each
+// of three packs has four wolves that differ at a marker or two, so matches form chains and rings.
+// The lab keeps changing its mind, several times a day, and withdrawn samples come back.
+pub fn tangled_winter(seed: u64) -> List<Notice> {
+  var rng = random.new(seed), all = List<Notice>(), standing = Set<Text>(), days = 0
+  for _ in 0..120 {
+    if rng.chance(0.4) { days += 1 }
+    sample = "s{rng.below(40)}"
+    if standing.has(sample) and rng.chance(0.4) {
+      standing.swap_remove(sample)
+      all.push(Notice { date: day(days), sample, news: :withdrawn })
+    } else {
+      standing.add(sample)
+      all.push(Notice { date: day(days), sample, news: :reported(partial_reading(edit rng)) })
+    }
+  }
+
+  all
+}
+
+fn partial_reading(edit rng: Rng) -> Markers {
+  pack = rng.between(1, 3)
+  wolf = rng.below(4)
+  digits = List.filled_by(12, at => {
+    if rng.chance(0.3) { "-" } else if at == wolf { "9" } else { "{pack}" }
+  })
+
+  panel(digits.join(""))
 }

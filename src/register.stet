@@ -44,17 +44,26 @@ pub fn Register.receive(edit self, day: [Notice]) {
 
   changes = day.map(notice => @file(notice))
   retired_before = @roster.retirements.size
+  earlier_matches = @evidence.matches()
   @regroup(Set.of(changes.map(change => change.sample)), day[0].date)
+
+  // A notice can act through a match that it took away, so yesterday's matches count too.
+  matches = earlier_matches + @evidence.matches()
   for retirement in @roster.retirements[retired_before..] {
-    @causes[retirement.wolf.label] = changes.filter(change => @bears_on(change.sample, retirement))
+    involved = linked_by(matches, retirement.wolf.samples)
+    @causes[retirement.wolf.label] = changes.filter(change => involved.has(change.sample))
   }
 }
 
-// A sample bears on a retirement if it's in the wolf or one of its heirs, or matches one that is.
-fn Register.bears_on(self, sample: Sample, retirement: Retirement) -> Bool {
-  heirs = @roster.wolves.filter(wolf => retirement.heirs.has(wolf.label))
-  involved = retirement.wolf.samples + heirs.flat_map(wolf => wolf.samples)
-  involved.any(other => other == sample or @evidence.are_matching(sample, other))
+// These samples, and all that a chain of matches leads to. Only those have a say in how these are
+// grouped, and even the furthest can, by changing which wolves the next one fits.
+fn linked_by(matches: [(Sample, Sample)], samples: [Sample]) -> Set<Sample> {
+  var linked = Set.of(samples)
+  while matches.first_where(((a, b)) => linked.has(a) != linked.has(b)) is some((a, b)) {
+    linked.extend([a, b])
+  }
+
+  linked
 }
 
 pub fn Register.causes_of(self, retirement: Retirement) -> [Change] {

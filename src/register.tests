@@ -1,5 +1,5 @@
 // These tests call the real Python comparison.
-import ./helpers { day, notices }
+import ./helpers { are_matching, day, final_results, notices, shared_markers, tangled_winter }
 
 fn after(words: Str) -> Register { Register.after(notices(words)) }
 
@@ -75,30 +75,6 @@ fn notices_of(steps: [Step]) -> List<Notice> {
   all
 }
 
-// The markers that two results share, or none if they differ at any.
-fn shared_markers(first: Markers, second: Markers) -> Int? {
-  var count = 0
-  for at, marker in first {
-    if marker is none or second[at] is none { continue }
-    if marker != second[at] { return none }
-    count += 1
-  }
-
-  count
-}
-
-fn final_results(all: [Notice]) -> Map<Text, Markers> {
-  var results = Map<Text, Markers>()
-  for notice in all {
-    match notice.news {
-      :reported(read) => results[notice.sample] = read
-      :withdrawn => _ = results.swap_remove(notice.sample)
-    }
-  }
-
-  results
-}
-
 test "the rules hold of the markers themselves, after any notices" (steps: List<Step>) {
   all = notices_of(steps.first_items(30))
   register = Register.after(all)
@@ -124,4 +100,64 @@ test "only the results that stand decide the wolves, in whatever order" (steps: 
     .map((sample, read) => { Notice { date: day(0), sample, news: :reported(read) } })
 
   expect Register.after(all).groups() == Register.after(at_once.reversed()).groups()
+}
+
+// Calls `check` with each day's notices, those that came earlier, and the register on either side.
+fn for_each_day(all: [Notice], check: fn([Notice], [Notice], Register, Register)) {
+  var register = Register.new(), done = 0
+  for today in all.chunks_by(notice => notice.date) {
+    before = register
+    register.receive(today)
+    check(all[..done], today, before, register)
+    done += today.size
+  }
+}
+
+fn Register.retired_since(self, before: Register) -> [Retirement] {
+  @roster.retirements[before.roster.retirements.size..]
+}
+
+fn Register.cause_names(self, retirement: Retirement) -> List<Text> {
+  @names(@causes_of(retirement).map(change => change.sample))
+}
+
+// The samples of each wolf that replaced this one, or none if the label is still in use.
+fn Register.fate(self, label: Label) -> List<List<Text>>? {
+  retirement = try @roster.retirements.first_where(each => each.wolf.label == label)
+  heirs = @roster.wolves.filter(wolf => retirement.heirs.has(wolf.label))
+  heirs.map(wolf => @names(wolf.samples)).sorted()
+}
+
+test "with one notice a day, every retirement names that notice" (seed: u64) {
+  var all = tangled_winter(seed)
+  for at in 0..all.size { all[at].date = day(at) }
+  for_each_day(all, (_, today, before, register) => {
+    for retirement in register.retired_since(before) {
+      expect register.cause_names(retirement) == [today[0].sample]
+    }
+  })
+}
+
+test "every retirement names a notice, and happens without any that it doesn't name" (seed: u64) {
+  for_each_day(tangled_winter(seed), (earlier, today, before, register) => {
+    for retirement in register.retired_since(before) {
+      named = register.cause_names(retirement)
+      expect not named.is_empty()
+      expect named.all(name => today.any(notice => notice.sample == name))
+
+      for name in Set.of(today.map(notice => notice.sample)) {
+        if named.has(name) { continue }
+        rest = today.filter(notice => notice.sample != name)
+
+        // Keeping its earlier result could make a match between two that never stood together.
+        if final_results(earlier).get(name) is some(kept) {
+          if final_results(rest).any((_, read) => are_matching(kept, read)) { continue }
+        }
+
+        var without = before
+        without.receive(rest)
+        expect without.fate(retirement.wolf.label) == register.fate(retirement.wolf.label)
+      }
+    }
+  })
 }

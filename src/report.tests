@@ -33,6 +33,14 @@ test "a retirement names only the day's notices that bore on it" {
     .ends_with("W1 split into W2 and W3 when b was reported and c was reported\n")
 }
 
+test "a merge names the notice that took away the conflict between its wolves" {
+  before = "a:111111-- x:111111-2 b:-1111111 c:1111111-"
+  expect history(Register.after(notices("{before} x")))
+    .ends_with("2026-11-05  W2 merged into W1 when x was withdrawn\n")
+  expect history(Register.after(notices("{before} x:11111---")))
+    .ends_with("2026-11-05  W2 merged into W1 when x was revised\n")
+}
+
 test "a trail tells of each label on the way" {
   register = Register.after(notices("a:111111 b:222222 c:333333 c b:111111 b:444444"))
   expect trail(register, 2) == """

@@ -54,3 +54,11 @@ assert all(label in wolves for trail in retired.values() for label in labels_in(
 old_count, new_count = map(int, re.search(r"counts (\d+) wolves. The new one counts (\d+)", comparison).groups())
 assert new_count == len(wolves)
 assert sum(map(int, re.findall(r"^  ([+-]\d+) ", comparison, re.MULTILINE))) == new_count - old_count
+
+# Every retired label is reported once, and names notices that the lab sent on that day.
+sent = {(row["date"], row["sample"], row["result"] == "withdrawn") for row in csv.DictReader(notices.splitlines())}
+history = re.findall(r"^  (\d{4}-\d\d-\d\d)  (W\d+) (.*)", comparison, re.MULTILINE)
+assert sorted(label for _, label, _ in history) == sorted(retired)
+for date, label, story in history:
+    causes = re.findall(r"(S\d+) was (\w+)", story)
+    assert causes and all((date, sample, kind == "withdrawn") in sent for sample, kind in causes), label
