@@ -18,6 +18,7 @@
 6. The report accounts for the whole difference between the two head counts, whatever the animals
    are called.
 7. Every merge and split names the notices behind it.
+8. Samples are only one wolf if a chain of matches links them. Failing to conflict isn't enough.
 
 ## Other rules
 - The new register takes a day's notices together, so a result that's replaced on the same day never

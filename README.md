@@ -57,6 +57,7 @@ These hold of the new register, whatever verdicts Python gives (src/rules.stet h
 
 - No sample is in two wolves, and no wolf holds two samples that conflict.
 - No wolf holds a sample that fits another wolf.
+- Every wolf has a sample, and a chain of matches inside it links each of its samples to the others.
 - Two wolves with a match between them also have a conflict between them.
 - The grouping only leaves out a sample that it's given if that sample fits two distinct wolves, or
   if placing it would leave some sample fitting two.

@@ -1,8 +1,8 @@
 // Why the steps of the grouping keep its rules.
 import ./evidence { Evidence, Group, Sample }
 import ./rules {
-  are_apart_for_a_reason, are_consistent, are_disjoint, are_sound, conflict, could_be, is_placed,
-  told_apart,
+  are_apart_for_a_reason, are_consistent, are_disjoint, are_sound, are_together_for_a_reason,
+  conflict, could_be, is_cut_off, is_linked, is_placed, told_apart,
 }
 
 pub proof fn one_home(groups: [Group], sample: Sample) {
@@ -84,12 +84,53 @@ pub proof fn joining_is_disjoint(
   one_home(groups, member)
 }
 
+// A group that the sample fits lies wholly on the sample's side of any cut.
+proof fn fitted_group_follows(
+  evidence: Evidence,
+  group: [Sample],
+  sample: Sample,
+  joined: [Sample],
+  part: Set<Sample>,
+) {
+  require is_linked(evidence, group), could_be(evidence, sample, group)
+  require joined.has(sample), every member in group { joined.has(member) }
+  require is_cut_off(evidence, joined, part)
+  claim every member in group { part.has(member) == part.has(sample) }
+
+  prove is_cut_off(evidence, group, part)
+}
+
+pub proof fn joining_is_linked(
+  evidence: Evidence,
+  groups: [Group],
+  sample: Sample,
+  joined: [Sample],
+) {
+  require is_join(evidence, groups, sample, joined), are_together_for_a_reason(evidence, groups)
+  claim is_linked(evidence, joined)
+
+  prove every part: Set<Sample> {
+    if is_cut_off(evidence, joined, part) {
+      every member in joined { part.has(member) == part.has(sample) }
+    }
+  } by {
+    prove every group in groups {
+      if could_be(evidence, sample, group) {
+        every member in group { part.has(member) == part.has(sample) }
+      }
+    } by {
+      fitted_group_follows(evidence, group, sample, joined, part)
+    }
+  }
+}
+
 pub proof fn placing_keeps_rules(evidence: Evidence, groups: [Group], sample: Sample) {
   require are_sound(evidence, groups), not is_placed(groups, sample)
   require not rules.fits_two(evidence, groups, sample)
   claim are_disjoint(rules.with_placed(evidence, groups, sample))
   claim are_consistent(evidence, rules.with_placed(evidence, groups, sample))
   claim are_apart_for_a_reason(evidence, rules.with_placed(evidence, groups, sample))
+  claim are_together_for_a_reason(evidence, rules.with_placed(evidence, groups, sample))
   claim every group in rules.with_placed(evidence, groups, sample) {
     every member in group { member == sample or is_placed(groups, member) }
   }
@@ -106,6 +147,7 @@ pub proof fn placing_keeps_rules(evidence: Evidence, groups: [Group], sample: Sa
 
   prove is_join(evidence, groups, sample, joined)
   joining_is_consistent(evidence, groups, sample, joined)
+  joining_is_linked(evidence, groups, sample, joined)
   prove every other in kept {
     if rules.touch(evidence, joined, other) or rules.touch(evidence, other, joined) {
       told_apart(evidence, joined, other) and told_apart(evidence, other, joined)

@@ -53,6 +53,32 @@ pub spec fn are_apart_for_a_reason(evidence: Evidence, wolves: [Group]) -> Bool 
   }
 }
 
+// No match leads from this part of the wolf to the rest of it.
+pub spec fn is_cut_off(evidence: Evidence, wolf: [Sample], part: Set<Sample>) -> Bool {
+  every a in wolf {
+    every b in wolf {
+      if part.has(a) and evidence.verdict(a, b) == :matching { part.has(b) }
+    }
+  }
+}
+
+// A chain of matches inside the wolf leads from each of its samples to every other.
+pub spec fn is_linked(evidence: Evidence, wolf: [Sample]) -> Bool {
+  opaque
+
+  every part: Set<Sample> {
+    if is_cut_off(evidence, wolf, part) and any sample in wolf { part.has(sample) } {
+      every sample in wolf { part.has(sample) }
+    }
+  }
+}
+
+// Two wolves aren't counted as one just because nothing conflicts, and none is counted from
+// nothing.
+pub spec fn are_together_for_a_reason(evidence: Evidence, wolves: [Group]) -> Bool {
+  every wolf in wolves { not wolf.is_empty() and is_linked(evidence, wolf) }
+}
+
 pub spec fn is_placed(wolves: [Group], sample: Sample) -> Bool {
   any wolf in wolves { wolf.has(sample) }
 }
@@ -93,6 +119,7 @@ pub spec fn are_sound(evidence: Evidence, wolves: [Group]) -> Bool {
   are_disjoint(wolves)
     and are_consistent(evidence, wolves)
     and are_apart_for_a_reason(evidence, wolves)
+    and are_together_for_a_reason(evidence, wolves)
 }
 
 pub spec fn share_a_sample(first: [Sample], second: [Sample]) -> Bool {
