@@ -61,6 +61,7 @@ These hold of the new register, whatever verdicts Python gives (src/rules.stet h
 - Two wolves with a match between them also have a conflict between them.
 - The grouping only leaves out a sample that it's given if that sample fits two distinct wolves, or
   if placing it would leave some sample fitting two.
+- The grouping always ends.
 - No two wolves have the same label, and a retired label is never used again.
 - At each regrouping, every label that led to a wolf goes on to lead to all the wolves that replace it.
 - The matchup has as many animals on each side as each register does.
@@ -68,8 +69,8 @@ These hold of the new register, whatever verdicts Python gives (src/rules.stet h
 ## What's only tested
 
 - The Python code, and storing its verdicts and keeping them up to date as results change.
-- That the grouping is given just the standing samples that have enough markers, that it ends, and
-  that the order of arrival doesn't change the wolves.
+- That the grouping is given just the standing samples that have enough markers, and that the
+  order of arrival doesn't change the wolves.
 - That a label leads to no other wolves, and which label is kept in a merge or a split.
 - That the matchup pairs the right animals.
 - That each merge and split names the notices behind it.

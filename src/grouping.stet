@@ -9,12 +9,16 @@ pub fn group(evidence: Evidence, ranked: [Sample]) -> List<Group> {
   claim are_sound(evidence, result) and are_unambiguous(evidence, result)
   claim hold_only(result, ranked)
   claim every sample in ranked { is_accounted_for(evidence, result, sample) }
+  claim terminates
 
   var groups = settle(evidence, ranked)
 
   // A sample that was set aside may have lost its second wolf since. A placement can make room for
   // another, so this repeats until there are none.
   loop {
+    decreases lemmas.count_unplaced(groups, ranked)
+
+    spec unplaced_before = lemmas.count_unplaced(groups, ranked)
     var has_changed = false
     for at, sample in ranked {
       invariant are_sound(evidence, groups)
@@ -22,10 +26,13 @@ pub fn group(evidence: Evidence, ranked: [Sample]) -> List<Group> {
         and hold_only(groups, ranked)
       invariant has_changed
         or every done in ranked[..at] { is_accounted_for(evidence, groups, done) }
+      invariant lemmas.count_unplaced(groups, ranked)
+        <= unplaced_before - if has_changed { 1 } else { 0 }
 
       if groups.any(group => group.has(sample)) { continue }
       var trial = groups
       if place(evidence, edit trial, sample) and torn_samples(evidence, trial, ranked).is_empty() {
+        proof lemmas.placing_leaves_fewer(groups, trial, ranked, sample)
         groups = trial
         has_changed = true
       }
@@ -43,9 +50,14 @@ fn settle(evidence: Evidence, ranked: [Sample]) -> List<Group> {
 
   var set_aside = Set<Sample>()
   loop {
+    decreases ranked.count(sample => not set_aside.has(sample))
+
     var groups = List<Group>()
     for sample in ranked {
       invariant are_sound(evidence, groups) and hold_only(groups, ranked)
+      invariant every group in groups {
+        every member in group { not set_aside.has(member) }
+      }
 
       if set_aside.has(sample) or groups.any(group => group.has(sample)) { continue }
       _ = place(evidence, edit groups, sample)
@@ -53,7 +65,9 @@ fn settle(evidence: Evidence, ranked: [Sample]) -> List<Group> {
 
     torn = torn_samples(evidence, groups, ranked)
     if torn.is_empty() { return groups }
+    spec before = set_aside
     set_aside.extend(torn)
+    proof lemmas.setting_aside_leaves_fewer(before, set_aside, ranked, torn[0])
   }
 }
 
@@ -65,6 +79,11 @@ fn place(evidence: Evidence, edit groups: List<Group>, sample: Sample) -> Bool {
   claim are_sound(evidence, groups)
   claim every group in groups {
     every member in group { member == sample or is_placed(old groups, member) }
+  }
+
+  claim if result { is_placed(groups, sample) }
+  claim every member: Sample {
+    if is_placed(old groups, member) { is_placed(groups, member) }
   }
 
   fitted = groups.filter(group => evidence.fits(sample, group))
@@ -81,6 +100,7 @@ fn place(evidence: Evidence, edit groups: List<Group>, sample: Sample) -> Bool {
 fn torn_samples(evidence: Evidence, groups: [Group], ranked: [Sample]) -> List<Sample> {
   proved require are_sound(evidence, groups) and hold_only(groups, ranked)
   claim result.is_empty() == are_unambiguous(evidence, groups)
+  claim if not result.is_empty() { is_placed(groups, result[0]) }
 
   var remaining = copy groups, torn = List<Sample>()
   for at, sample in reverse ranked {
@@ -94,7 +114,8 @@ fn torn_samples(evidence: Evidence, groups: [Group], ranked: [Sample]) -> List<S
       }
     }
 
-    invariant torn.is_empty() or not are_unambiguous(evidence, groups)
+    invariant torn.is_empty()
+      or (not are_unambiguous(evidence, groups) and is_placed(groups, torn[0]))
 
     proof lemmas.one_home(groups, sample)
     home = remaining.find_where(group => group.has(sample)) else continue

@@ -135,6 +135,12 @@ pub proof fn placing_keeps_rules(evidence: Evidence, groups: [Group], sample: Sa
     every member in group { member == sample or is_placed(groups, member) }
   }
 
+  claim every member: Sample {
+    if member == sample or is_placed(groups, member) {
+      is_placed(rules.with_placed(evidence, groups, sample), member)
+    }
+  }
+
   fitted = groups.filter(group => could_be(evidence, sample, group))
   kept = groups.filter(group => not could_be(evidence, sample, group))
   joined = fitted.flat_map(group => group) + [sample]
@@ -158,5 +164,44 @@ pub proof fn placing_keeps_rules(evidence: Evidence, groups: [Group], sample: Sa
 
   prove every member: Sample { (kept + [joined]).count(group => group.has(member)) <= 1 } by {
     joining_is_disjoint(evidence, groups, sample, joined, member)
+  }
+}
+
+pub spec fn count_unplaced(groups: [Group], samples: [Sample]) -> Int {
+  samples.count(sample => not is_placed(groups, sample))
+}
+
+pub proof fn placing_leaves_fewer(
+  before: [Group],
+  after: [Group],
+  samples: [Sample],
+  placed: Sample,
+) {
+  require every sample: Sample {
+    if is_placed(before, sample) { is_placed(after, sample) }
+  }
+
+  require not is_placed(before, placed), is_placed(after, placed)
+  claim count_unplaced(after, samples)
+    <= count_unplaced(before, samples) - if samples.has(placed) { 1 } else { 0 }
+
+  if samples.size > 0 {
+    placing_leaves_fewer(before, after, samples[..samples.size - 1], placed)
+  }
+}
+
+pub proof fn setting_aside_leaves_fewer(
+  before: Set<Sample>,
+  after: Set<Sample>,
+  samples: [Sample],
+  added: Sample,
+) {
+  require every sample in before { after.has(sample) }
+  require not before.has(added), after.has(added)
+  claim samples.count(sample => not after.has(sample))
+    <= samples.count(sample => not before.has(sample)) - if samples.has(added) { 1 } else { 0 }
+
+  if samples.size > 0 {
+    setting_aside_leaves_fewer(before, after, samples[..samples.size - 1], added)
   }
 }
