@@ -64,7 +64,9 @@ These hold of the new register, whatever verdicts Python gives (src/rules.stet h
 - The grouping always ends.
 - No two wolves have the same label, and a retired label is never used again.
 - At each regrouping, every label that led to a wolf goes on to lead to all the wolves that replace it.
-- The matchup has as many animals on each side as each register does.
+- The matchup has each animal of each register exactly once. Two animals are matched up if a chain of
+  shared samples links them, and only then.
+- The differences of the matches that aren't one to one add up to the difference in head counts.
 
 ## What's only tested
 
@@ -72,6 +74,6 @@ These hold of the new register, whatever verdicts Python gives (src/rules.stet h
 - That the grouping is given just the standing samples that have enough markers, and that the
   order of arrival doesn't change the wolves.
 - That a label leads to no other wolves, and which label is kept in a merge or a split.
-- That the matchup pairs the right animals.
+- That the report prints the matchup faithfully.
 - That each merge and split names the notices behind it.
 - Reading files, inventing winters and the wording of reports.

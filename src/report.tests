@@ -1,4 +1,5 @@
-import ./helpers { day, notices }
+import ./helpers { day, final_results, notices, tangled_winter }
+import ./legacy { Animal }
 import ./winter { Notice }
 
 fn compared(words: Str) -> Text { comparison(season.replay(notices(words))) }
@@ -51,4 +52,48 @@ test "a trail tells of each label on the way" {
       W5  b
 
     """
+}
+
+// The words of each line under a heading, down to the next blank line.
+fn lines_under(text: Str, heading: Str) -> List<List<Str>> {
+  block = text.split_text("\n\n").first_where(each => each.lines()[0].ends_with(heading)) else ""
+  block.lines().filter(line => line.starts_with(" ")).map(line => line.words().list())
+}
+
+test "the report names every animal once, and its differences add up" (seed: u64) {
+  outcome = season.replay(tangled_winter(seed))
+  text = comparison(outcome)
+  headlines = lines_under(text, "Where they differ").filter(words => words[1] != "->")
+  pairs = lines_under(text, "matched one to one").flat_map(words => words)
+  expect headlines.sum(words => words[0].to_int() else panic("a headline starts with a number"))
+    == outcome.register.animals().size - outcome.old_animals.size
+
+  named = headlines.flat_map(words => words) + pairs.flat_map(pair => pair.split('=').list())
+  for animal in outcome.old_animals + outcome.register.animals() {
+    expect named.count(word => word.trim_suffix(",") == animal.label) == 1
+  }
+}
+
+fn label_of(sample: Text, animals: [Animal]) -> Text {
+  animals.first_where(animal => animal.samples.has(sample))?.label else "unresolved"
+}
+
+test "the report says where each register has each sample of an animal that differs" (seed: u64) {
+  all = tangled_winter(seed)
+  outcome = season.replay(all)
+  text = comparison(outcome)
+  rows = lines_under(text, "Where they differ").filter(words => words[1] == "->")
+  pairs = lines_under(text, "matched one to one").flat_map(words => words)
+  for sample in final_results(all).keys() {
+    before = label_of(sample, outcome.old_animals)
+    after = label_of(sample, outcome.register.animals())
+    told = rows.filter(words => words[3..].has(sample)).map(words => "{words[0]}={words[2]}")
+    if before == "unresolved" {
+      expect after == "unresolved" and told.is_empty()
+    } else if pairs.any(pair => pair.starts_with("{before}=")) {
+      expect told.is_empty() and (after == "unresolved" or pairs.has("{before}={after}"))
+    } else {
+      expect told == ["{before}={after}"]
+    }
+  }
 }
