@@ -12,7 +12,8 @@
 1. No sample is counted for two wolves.
 2. Two samples that conflict are never in the same wolf.
 3. A sample that fits two distinct wolves stays unresolved.
-4. A retired label always leads to the wolf or wolves that replaced it, and is never used again.
+4. A retired label always leads to the wolf or wolves that replaced it, and to no others. It's
+   never used again.
 5. The wolves depend only on the results that stand today, and not on the order in which they came,
    or on any that were corrected or withdrawn.
 6. The report accounts for the whole difference between the two head counts, whatever the animals
@@ -33,6 +34,8 @@
 - A wolf keeps its label while it gains or loses samples. In a merge the oldest label stays. In a
   split the label is retired, and each part gets a new one or that of the wolf it joins.
 - A wolf is replaced by those that hold its samples, or if none does, by those that its samples fit.
+- A retired label also leads to any wolf that later holds one of its last samples, even if other
+  wolves replaced it first.
 - A retired label names each of that day's notices whose sample was linked to the wolf by a chain of
   matches, before that day or after it. Some of them may have made no difference.
 - Any later result for a sample is called a revision, even after a withdrawal.

@@ -38,6 +38,17 @@ pub type Roster {
       and retired.wolf.label <= @labels_issued
       and every wolf in @wolves { wolf.label != retired.wolf.label }
   }
+  // Only a retired label is handed on, so one that's in use leads to its own wolf alone.
+  claim every wolf in @wolves { has_only_retired_aliases(wolf, @retirements) }
+  claim every retired in @retirements { has_only_retired_aliases(retired.wolf, @retirements) }
+
+spec fn is_retired(retirements: [Retirement], label: Label) -> Bool {
+  any retired in retirements { retired.wolf.label == label }
+}
+
+spec fn has_only_retired_aliases(wolf: Wolf, retirements: [Retirement]) -> Bool {
+  every label in wolf.known_as { label == wolf.label or is_retired(retirements, label) }
+}
 
 pub fn Roster.new() -> Roster { Roster {} }
 
@@ -45,6 +56,9 @@ pub fn Roster.new() -> Roster { Roster {} }
 pub fn Roster.leads_to(self, label: Label) -> List<Wolf> {
   claim every wolf in @wolves { result.has(wolf) == wolf.known_as.has(label) }
   claim every wolf in result { @wolves.has(wolf) }
+  claim if any wolf in @wolves { wolf.label == label } {
+    every wolf in result { wolf.label == label }
+  }
 
   @wolves.filter(wolf => wolf.known_as.has(label))
 }
@@ -75,6 +89,17 @@ pub fn Roster.relabel(edit self, evidence: Evidence, groups: [Group], date: time
     }
   }
 
+  // No label leads to a wolf for any other reason.
+  claim every wolf in @wolves {
+    every label in wolf.known_as {
+      label == wolf.label
+        or (any earlier in old @wolves {
+          earlier.known_as.has(label) and replaces(evidence, groups, wolf.samples, earlier.samples)
+        })
+        or was_left_with(old @retirements, label, wolf.samples)
+    }
+  }
+
   // No label just disappears, and no retirement is forgotten.
   claim every retired in old @retirements { @retirements.has(retired) }
   claim every earlier in old @wolves {
@@ -97,6 +122,14 @@ pub fn Roster.relabel(edit self, evidence: Evidence, groups: [Group], date: time
         or any each in successions { each.wolf.label == wolf.label and each.heirs == [i] }
     }
 
+    invariant every i, wolf in wolves {
+      every label in wolf.known_as {
+        label == wolf.label
+          or is_handed_to(successions, label, i)
+          or was_left_with(@retirements, label, wolf.samples)
+      }
+    }
+
     label = kept_label(successions, at) else issue_label(edit issued)
     var known_as = inherited_labels(successions, @retirements, at, samples)
     known_as.add(label)
@@ -111,6 +144,18 @@ pub fn Roster.relabel(edit self, evidence: Evidence, groups: [Group], date: time
 // Every label that led to `earlier` is one of these.
 spec fn inherits(labels: Set<Label>, earlier: Wolf) -> Bool {
   every label in earlier.known_as { labels.has(label) }
+}
+
+// The label led to a retired wolf that last had one of these samples.
+spec fn was_left_with(retirements: [Retirement], label: Label, samples: [Sample]) -> Bool {
+  any retired in retirements {
+    retired.wolf.known_as.has(label) and share_a_sample(samples, retired.wolf.samples)
+  }
+}
+
+// The label led to a wolf that the group at this position replaces.
+spec fn is_handed_to(successions: [Succession], label: Label, at: Int) -> Bool {
+  any each in successions { each.wolf.known_as.has(label) and each.heirs.has(at) }
 }
 
 fn issue_label(edit issued: Int) -> Label {
@@ -177,6 +222,10 @@ fn inherited_labels(
 
   claim every retired in retirements {
     if share_a_sample(samples, retired.wolf.samples) { inherits(result, retired.wolf) }
+  }
+
+  claim every label in result {
+    is_handed_to(successions, label, at) or was_left_with(retirements, label, samples)
   }
 
   var labels = Set<Label>()

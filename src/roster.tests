@@ -1,3 +1,5 @@
+import ./legacy { Verdict }
+
 const day = time.Date.of(2026, 11, 2) else panic("that's a date")
 
 // Each word is a group of one-digit samples, and each text is one day's grouping.
@@ -58,17 +60,45 @@ test "a wolf that vanished leads nowhere, until a sample of it comes back" {
 
 type Pen = first | second | third | fourth
 
-// The model keeps an arrow from each retired label to each wolf that took one of its samples.
-data Model { last_samples: Map<Label, Group> = Map(), arrows: Set<(Label, Label)> = Set() }
+// One day's grouping of six samples, and the verdicts on them.
+data Day { pens: [Pen?; 6], verdicts: [Verdict; 36] }
 
-fn Model.observe(edit self, wolves: [Wolf]) {
-  for label, samples in @last_samples {
-    if wolves.any(wolf => wolf.label == label) { continue }
-    for wolf in wolves {
-      if samples.any(sample => wolf.samples.has(sample)) { @arrows.add((label, wolf.label)) }
-    }
+fn Day.verdict(self, a: Sample, b: Sample) -> Verdict { @verdicts[min(a, b) * 6 + max(a, b)] }
+
+fn Day.fits(self, sample: Sample, wolf: Wolf) -> Bool {
+  verdicts = wolf.samples.map(other => @verdict(sample, other))
+  verdicts.has(:matching) and not verdicts.has(:conflicting)
+}
+
+fn Day.evidence(self) -> Evidence {
+  var evidence = Evidence.new()
+  for b in 0..6 {
+    for a in 0..b { evidence.record(a, b, @verdict(a, b)) }
   }
 
+  evidence
+}
+
+// The model keeps an arrow from each retired label to each wolf that took one of its samples. If
+// none did on its last day, it has one to each wolf that a sample of it fitted then.
+data Model {
+  in_use: List<Label> = [],
+  last_samples: Map<Label, Group> = Map(),
+  arrows: Set<(Label, Label)> = Set(),
+}
+
+fn Model.observe(edit self, today: Day, wolves: [Wolf]) {
+  for label, samples in @last_samples {
+    if wolves.any(wolf => wolf.label == label) { continue }
+    var heirs = wolves.filter(wolf => samples.any(sample => wolf.samples.has(sample)))
+    if heirs.is_empty() and @in_use.has(label) {
+      heirs = wolves.filter(wolf => samples.any(sample => today.fits(sample, wolf)))
+    }
+
+    for heir in heirs { @arrows.add((label, heir.label)) }
+  }
+
+  @in_use = wolves.map(wolf => wolf.label)
   for wolf in wolves { @last_samples[wolf.label] = wolf.samples }
 }
 
@@ -83,13 +113,13 @@ fn Model.reached_from(self, label: Label) -> Set<Label> {
   reached
 }
 
-test "labels lead where the model's arrows do, and never come back" (days: List<[Pen?; 6]>) {
+fn check_labels(days: [Day]) {
   var roster = Roster.new(), model = Model {}
-  for pens in days.first_items(12) {
+  for today in days.first_items(12) {
     samples = List.filled_by(6, at => Sample(at))
-    groups = Pen.all.map(pen => samples.filter(sample => pens[sample] == pen))
-    roster.relabel(Evidence.new(), groups.filter(group => not group.is_empty()), day)
-    model.observe(roster.wolves)
+    groups = Pen.all.map(pen => samples.filter(sample => today.pens[sample] == pen))
+    roster.relabel(today.evidence(), groups.filter(group => not group.is_empty()), day)
+    model.observe(today, roster.wolves)
 
     retired = roster.retirements.map(each => each.wolf.label)
     expect (roster.labels() + retired).sorted() == model.last_samples.keys().sorted()
@@ -98,4 +128,12 @@ test "labels lead where the model's arrows do, and never come back" (days: List<
       expect roster.trail(label) == roster.labels().filter(each => reached.has(each))
     }
   }
+}
+
+test "labels lead where the model's arrows do, and never come back" (days: List<[Pen?; 6]>) {
+  check_labels(days.map(pens => Day { pens, verdicts: [:conflicting; 36] }))
+}
+
+test "labels follow the arrows when a wolf's samples only fit its heirs" (days: List<Day>) {
+  check_labels(days)
 }
