@@ -66,6 +66,8 @@ These hold of the new register, whatever verdicts Python gives (src/rules.stet h
 - At each regrouping, every label that led to a wolf goes on to lead to all the wolves that replace it.
   So does one that led to a retired wolf, to a wolf that holds one of its last samples. A label leads
   to no other wolves, and one that's in use leads to its own wolf alone.
+- A wolf has the oldest label of those that it alone replaces, or else a new one. Each retirement is
+  recorded with just the wolves that replaced that one.
 - The matchup has each animal of each register exactly once. Two animals are matched up if a chain of
   shared samples links them, and only then.
 - The differences of the matches that aren't one to one add up to the difference in head counts.
@@ -75,7 +77,6 @@ These hold of the new register, whatever verdicts Python gives (src/rules.stet h
 - The Python code, and storing its verdicts and keeping them up to date as results change.
 - That the grouping is given just the standing samples that have enough markers, and that the
   order of arrival doesn't change the wolves.
-- Which label is kept in a merge or a split.
 - That the report prints the matchup faithfully.
 - That each merge and split names the notices behind it.
 - Reading files, inventing winters and the wording of reports.

@@ -1,4 +1,6 @@
 // Gives the wolves labels that last from one grouping to the next, and remembers the retired ones.
+part roster_lemmas
+
 import time
 import ./evidence { Evidence, Group, Sample }
 import ./rules { replaces, share_a_sample }
@@ -100,6 +102,27 @@ pub fn Roster.relabel(edit self, evidence: Evidence, groups: [Group], date: time
     }
   }
 
+  // A wolf has the oldest label of those that it alone replaces, or else one that's new.
+  claim every at, wolf in @wolves {
+    every earlier in old @wolves {
+      if is_sole_heir(evidence, groups, at, earlier.samples) { wolf.label <= earlier.label }
+    }
+  }
+
+  claim every at, wolf in @wolves {
+    wolf.label > old @labels_issued or any earlier in old @wolves {
+      earlier.label == wolf.label and is_sole_heir(evidence, groups, at, earlier.samples)
+    }
+  }
+
+  // A retirement is recorded with its day, and with just the wolves that replaced that one.
+  claim every retired in @retirements {
+    (old @retirements).has(retired)
+      or (retired.date == date
+        and (old @wolves).has(retired.wolf)
+        and names_its_heirs(evidence, groups, @wolves, retired))
+  }
+
   // No label just disappears, and no retirement is forgotten.
   claim every retired in old @retirements { @retirements.has(retired) }
   claim every earlier in old @wolves {
@@ -130,13 +153,34 @@ pub fn Roster.relabel(edit self, evidence: Evidence, groups: [Group], date: time
       }
     }
 
+    invariant every i, wolf in wolves {
+      every each in successions {
+        if each.heirs == [i] { wolf.label <= each.wolf.label }
+      }
+    }
+
     label = kept_label(successions, at) else issue_label(edit issued)
     var known_as = inherited_labels(successions, @retirements, at, samples)
     known_as.add(label)
     wolves.push(Wolf { label, samples, known_as })
   }
 
-  @retirements.extend(retire(successions, wolves, date))
+  retiring = retire(successions, wolves, date)
+  prove every retired in retiring { names_its_heirs(evidence, groups, wolves, retired) } by {
+    prove any each in successions {
+      each.wolf == retired.wolf and retired.heirs == each.heirs.map(at => wolves[at].label)
+    }
+
+    labeling_names_heirs(
+      evidence,
+      groups,
+      wolves,
+      retired,
+      heirs(evidence, groups, retired.wolf.samples),
+    )
+  }
+
+  @retirements.extend(retiring)
   @wolves = wolves
   @labels_issued = issued
 }
@@ -144,6 +188,31 @@ pub fn Roster.relabel(edit self, evidence: Evidence, groups: [Group], date: time
 // Every label that led to `earlier` is one of these.
 spec fn inherits(labels: Set<Label>, earlier: Wolf) -> Bool {
   every label in earlier.known_as { labels.has(label) }
+}
+
+// The group at this position replaces `earlier`, and no other does.
+spec fn is_sole_heir(evidence: Evidence, groups: [Group], at: Int, earlier: [Sample]) -> Bool {
+  opaque
+
+  0 <= at < groups.size
+    and every i, group in groups { replaces(evidence, groups, group, earlier) == (i == at) }
+}
+
+spec fn names_its_heirs(
+  evidence: Evidence,
+  groups: [Group],
+  wolves: [Wolf],
+  retired: Retirement,
+) -> Bool {
+  opaque
+
+  (every label in retired.heirs {
+    any wolf in wolves { wolf.label == label }
+  })
+    and every wolf in wolves {
+      retired.heirs.has(wolf.label)
+        == replaces(evidence, groups, wolf.samples, retired.wolf.samples)
+    }
 }
 
 // The label led to a retired wolf that last had one of these samples.
@@ -177,16 +246,25 @@ fn retire(successions: [Succession], wolves: [Wolf], date: time.Date) -> List<Re
 // its unresolved samples fit.
 fn heirs(evidence: Evidence, groups: [Group], samples: [Sample]) -> List<Int> {
   claim every at, group in groups { result.has(at) == replaces(evidence, groups, group, samples) }
+  claim every at in result { 0 <= at < groups.size }
+  claim every at in 0..groups.size {
+    (result == [at]) == is_sole_heir(evidence, groups, at, samples)
+  }
 
-  holders = positions(groups, group => overlap(group, samples))
-  prove if not holders.is_empty() { share_a_sample(groups[holders[0]], samples) }
-  if not holders.is_empty() { return holders }
-  positions(groups, group => samples.any(sample => evidence.fits(sample, group)))
+  var found = positions(groups, group => overlap(group, samples))
+  prove if not found.is_empty() { share_a_sample(groups[found[0]], samples) }
+  if found.is_empty() {
+    found = positions(groups, group => samples.any(sample => evidence.fits(sample, group)))
+  }
+
+  proof one_position_is_sole_heir(evidence, groups, samples, found)
+  found
 }
 
 fn positions(groups: [Group], is_wanted: pure fn([Sample]) -> Bool) -> List<Int> {
   claim every at in result { 0 <= at < groups.size }
   claim every at, group in groups { result.has(at) == is_wanted(group) }
+  claim result.all_distinct(at => at)
 
   var found = List<Int>()
   for at, group in groups {
@@ -203,6 +281,10 @@ fn overlap(first: [Sample], second: [Sample]) -> Bool { first.any(sample => seco
 fn kept_label(successions: [Succession], at: Int) -> Label? {
   claim if result is some(label) {
     any each in successions { each.wolf.label == label and each.heirs == [at] }
+  }
+
+  claim every each in successions {
+    if each.heirs == [at] { result is some(label) and label <= each.wolf.label }
   }
 
   successions.filter(each => each.heirs == [at]).map(each => each.wolf.label).min()

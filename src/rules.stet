@@ -134,6 +134,8 @@ pub spec fn replaces(
   heir: [Sample],
   earlier: [Sample],
 ) -> Bool {
+  opaque
+
   if any wolf in wolves { share_a_sample(wolf, earlier) } {
     share_a_sample(heir, earlier)
   } else {

@@ -1,0 +1,40 @@
+// Why the positions of a wolf's heirs say what the claims about labels need.
+part of roster
+
+proof fn one_position_is_sole_heir(
+  evidence: Evidence,
+  groups: [Group],
+  earlier: [Sample],
+  found: [Int],
+) {
+  require found.all_distinct(at => at), every at in found { 0 <= at < groups.size }
+  require every at, group in groups { found.has(at) == replaces(evidence, groups, group, earlier) }
+  claim every at in 0..groups.size {
+    (found == [at]) == is_sole_heir(evidence, groups, at, earlier)
+  }
+
+  if found.size > 0 { prove replaces(evidence, groups, groups[found[0]], earlier) }
+  if found.size > 1 {
+    prove found[0] != found[1] and replaces(evidence, groups, groups[found[1]], earlier)
+  }
+}
+
+proof fn labeling_names_heirs(
+  evidence: Evidence,
+  groups: [Group],
+  wolves: [Wolf],
+  retired: Retirement,
+  found: [Int],
+) {
+  require wolves.size == groups.size, every at, wolf in wolves { wolf.samples == groups[at] }
+  require wolves.all_distinct(wolf => wolf.label)
+  require every at in found { 0 <= at < groups.size }
+  require every at, group in groups {
+    found.has(at) == replaces(evidence, groups, group, retired.wolf.samples)
+  }
+
+  require retired.heirs == found.map(at => wolves[at].label)
+  claim names_its_heirs(evidence, groups, wolves, retired)
+
+  prove every at, wolf in wolves { retired.heirs.has(wolf.label) == found.has(at) }
+}
