@@ -55,6 +55,7 @@ with none. The most complete samples are placed first.
 
 These hold of the new register, whatever verdicts Python gives (src/rules.stet has the terms):
 
+- It takes every notice that it's given, and holds the last one about each sample.
 - No sample is in two wolves, and no wolf holds two samples that conflict.
 - No wolf holds a sample that fits another wolf.
 - Every wolf has a sample, and a chain of matches inside it links each of its samples to the others.

@@ -2,6 +2,7 @@
 import time
 import ./evidence { Evidence, Sample }
 import ./grouping
+import ./ledger { Change, Ledger, Standing }
 import ./legacy { Animal, Legacy }
 import ./markers { Markers }
 import ./roster { Label, Retirement, Roster, format_label }
@@ -9,9 +10,7 @@ import ./rules
 import ./winter { News, Notice }
 
 pub type Register {
-  // The latest news of each sample, at the position that is its number.
-  latest: List<Notice> = [],
-  numbers: Map<Text, Sample> = Map(),
+  pub readonly ledger: Ledger = Ledger.new(),
   pub readonly evidence: Evidence = Evidence.new(),
   pub readonly roster: Roster = Roster.new(),
   // For each retired label, the changes on its last day that bore on it.
@@ -20,29 +19,43 @@ pub type Register {
   claim rules.are_sound(@evidence, @roster.wolves.map(wolf => wolf.samples))
   claim rules.are_unambiguous(@evidence, @roster.wolves.map(wolf => wolf.samples))
 
-pub type ChangeKind = reported | revised | withdrawn
-pub data Change { sample: Sample, kind: ChangeKind }
-
 // `tangled` means that placing the sample would leave it, or another, fitting two wolves.
 pub type Reason = too_few_markers | fits_several(List<Label>) | tangled
 pub data Unresolved { name: Text, reason: Reason }
 
-data Standing { sample: Sample, markers: Markers }
+pub fn Register.new() -> Register {
+  claim result.ledger.received.size == 0
 
-pub fn Register.new() -> Register { Register {} }
+  Register {}
+}
 
 // The notices are in order of date.
 pub fn Register.after(notices: [Notice]) -> Register {
+  claim result.ledger.received == notices
+
   var register = Register.new()
-  for day in notices.chunks_by(notice => notice.date) { register.receive(day) }
+  register.receive_days(notices)
   register
 }
 
-// Takes all of one day's notices.
-pub fn Register.receive(edit self, day: [Notice]) {
-  require not day.is_empty()
+// Takes these notices a day at a time. They're in order of date.
+pub fn Register.receive_days(edit self, notices: [Notice]) {
+  claim @ledger.received == old @ledger.received + notices
 
-  changes = day.map(notice => @file(notice))
+  days = notices.chunks_by(notice => notice.date)
+  for at, day in days {
+    invariant @ledger.received == old @ledger.received + days[..at].flat_map(each => each)
+
+    @receive(day)
+  }
+}
+
+// Takes all of one day's notices.
+fn Register.receive(edit self, day: [Notice]) {
+  require not day.is_empty()
+  claim @ledger.received == old @ledger.received + day
+
+  changes = @ledger.file(day)
   retired_before = @roster.retirements.size
   earlier_matches = @evidence.matches()
   @regroup(Set.of(changes.map(change => change.sample)), day[0].date)
@@ -70,26 +83,14 @@ pub fn Register.causes_of(self, retirement: Retirement) -> [Change] {
   @causes.get(retirement.wolf.label) else panic("causes are kept as each label is retired")
 }
 
-fn Register.file(edit self, notice: Notice) -> Change {
-  if @numbers.get(notice.sample) is some(sample) {
-    @latest[sample] = notice
-    return Change { sample, kind: if notice.news is :withdrawn { :withdrawn } else { :revised } }
-  }
-
-  sample = @latest.size
-  @numbers[notice.sample] = sample
-  @latest.push(notice)
-  Change { sample, kind: :reported }
-}
-
 fn Register.regroup(edit self, changed: Set<Sample>, date: time.Date) {
-  standing = @standing()
+  standing = @ledger.standing()
   compare_again(edit @evidence, standing, changed)
 
   // Ties go by name and not by number, so that the order of arrival has no say.
   ranked = standing
     .filter(each => has_enough_markers(@evidence, each.sample))
-    .sorted_by(each => (-markers.count_read(each.markers), @latest[each.sample].sample[..]))
+    .sorted_by(each => (-markers.count_read(each.markers), @ledger.name(each.sample)))
     .map(each => each.sample)
   groups = grouping.group(@evidence, ranked)
   @roster.relabel(@evidence, groups, date)
@@ -108,25 +109,15 @@ fn compare_again(edit evidence: Evidence, standing: [Standing], changed: Set<Sam
   }
 }
 
-// The samples that have a result which hasn't been withdrawn.
-fn Register.standing(self) -> List<Standing> {
-  var standing = List<Standing>()
-  for sample, notice in @latest {
-    if notice.news is :reported(read) { standing.push(Standing { sample, markers: read }) }
-  }
-
-  standing
-}
-
 // The comparison decides how many markers are enough: with fewer, a sample can't match itself.
 fn has_enough_markers(evidence: Evidence, sample: Sample) -> Bool {
   evidence.are_matching(sample, sample)
 }
 
-pub fn Register.name(self, sample: Sample) -> Str { @latest[sample].sample }
+pub fn Register.name(self, sample: Sample) -> Str { @ledger.name(sample) }
 
 pub fn Register.names(self, samples: [Sample]) -> List<Text> {
-  samples.map(sample => @latest[sample].sample).sorted()
+  samples.map(sample => Text(@name(sample))).sorted()
 }
 
 // The wolves as the old register would list them, with the oldest label first.
@@ -139,7 +130,7 @@ pub fn Register.animals(self) -> List<Animal> {
 // The standing samples that are in no wolf, by name.
 pub fn Register.unresolved(self) -> List<Unresolved> {
   placed = Set.of(@roster.wolves.flat_map(wolf => wolf.samples))
-  @standing()
+  @ledger.standing()
     .filter(each => not placed.has(each.sample))
     .map(each => Unresolved { name: @name(each.sample), reason: @reason(each.sample) })
     .sorted_by(each => each.name[..])

@@ -11,8 +11,13 @@ pub data Season { old_animals: List<Animal>, register: Register, head_counts: Li
 
 // The notices are in order of date.
 pub fn replay(notices: [Notice]) -> Season {
+  claim result.register.ledger.received == notices
+
   var old_register = OldRegister.open(), register = Register.new(), head_counts = List<HeadCount>()
-  for month in notices.chunks_by(notice => month_of(notice)) {
+  months = notices.chunks_by(notice => month_of(notice))
+  for at, month in months {
+    invariant register.ledger.received == months[..at].flat_map(each => each)
+
     for notice in month {
       match notice.news {
         :reported(read) => old_register.file(notice.sample, read)
@@ -20,7 +25,7 @@ pub fn replay(notices: [Notice]) -> Season {
       }
     }
 
-    for day in month.chunks_by(notice => notice.date) { register.receive(day) }
+    register.receive_days(month)
     head_counts.push(HeadCount {
       month: month_of(month[0]),
       in_old: old_register.animals().size,

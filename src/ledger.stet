@@ -1,0 +1,111 @@
+// The latest news of each sample, and the number that the register knows it by.
+import ./evidence { Sample }
+import ./markers { Markers }
+import ./winter { Notice }
+
+pub type Ledger {
+  // Each sample's last notice, at the position that is its number.
+  pub readonly latest: List<Notice> = [],
+  numbers: Map<Text, Sample> = Map(),
+  pub readonly received: ProofOnly<List<Notice>> = proof_only([]),
+}
+  // Each sample has one number.
+  claim every sample, notice in @latest { @numbers.get(notice.sample) == sample }
+  claim every name, sample in @numbers { sample < @latest.size and @latest[sample].sample == name }
+  // Every sample that the lab has named is here, with the last that it said of it.
+  claim every notice in @received { @numbers.has(notice.sample) }
+  claim every notice in @latest { is_last_word(@received, notice) }
+
+// No later notice is about the same sample.
+spec fn is_last_word(received: [Notice], notice: Notice) -> Bool {
+  last = received.last() else return false
+  if last.sample == notice.sample { return last == notice }
+  is_last_word(received[..received.size - 1], notice)
+}
+
+pub type ChangeKind = reported | revised | withdrawn
+pub data Change { sample: Sample, kind: ChangeKind }
+
+pub data Standing { sample: Sample, markers: Markers }
+
+pub fn Ledger.new() -> Ledger { Ledger {} }
+
+pub fn Ledger.name(self, sample: Sample) -> Str { @latest[sample].sample }
+
+// The sample has a result, which hasn't been withdrawn.
+pub spec fn Ledger.stands(self, sample: Sample) -> Bool {
+  sample < @latest.size and @latest[sample].news is :reported(_)
+}
+
+// These markers are the result that stands for the sample.
+pub spec fn Ledger.reads(self, sample: Sample, markers: Markers) -> Bool {
+  sample < @latest.size and @latest[sample].news is :reported(read) and read == markers
+}
+
+// The sample's news is as it was in the earlier ledger.
+pub spec fn Ledger.keeps(self, earlier: Ledger, sample: Sample) -> Bool {
+  @latest.get(sample) == earlier.latest.get(sample)
+}
+
+pub fn Ledger.file(edit self, day: [Notice]) -> List<Change> {
+  claim @received == old @received + day
+  claim result.size == day.size
+  claim every sample: Sample {
+    @keeps(old self, sample) or any change in result { change.sample == sample }
+  }
+
+  var changes = List<Change>()
+  for at, notice in day {
+    invariant @received == old @received + day[..at] and changes.size == at
+    invariant every sample: Sample {
+      @keeps(old self, sample) or any change in changes { change.sample == sample }
+    }
+
+    changes.push(@file_one(notice))
+  }
+
+  changes
+}
+
+fn Ledger.file_one(edit self, notice: Notice) -> Change {
+  claim @received == old @received + [notice]
+  claim every sample: Sample { sample == result.sample or @keeps(old self, sample) }
+
+  @received = proof_only(@received + [notice])
+  if @numbers.get(notice.sample) is some(sample) {
+    @latest[sample] = notice
+    return Change { sample, kind: if notice.news is :withdrawn { :withdrawn } else { :revised } }
+  }
+
+  sample = @latest.size
+  @numbers[notice.sample] = sample
+  @latest.push(notice)
+  Change { sample, kind: :reported }
+}
+
+pub fn Ledger.standing(self) -> List<Standing> {
+  claim every each in result { @reads(each.sample, each.markers) }
+  claim every sample: Sample {
+    if @stands(sample) {
+      any each in result { each.sample == sample }
+    }
+  }
+
+  claim result.all_distinct(each => each.sample)
+
+  var standing = List<Standing>()
+  for sample, notice in @latest {
+    invariant every each in standing { each.sample < sample and @reads(each.sample, each.markers) }
+    invariant every done in 0..sample {
+      if @stands(done) {
+        any each in standing { each.sample == done }
+      }
+    }
+
+    invariant standing.all_distinct(each => each.sample)
+
+    if notice.news is :reported(read) { standing.push(Standing { sample, markers: read }) }
+  }
+
+  standing
+}
