@@ -20,6 +20,8 @@
    are called.
 7. Every merge and split names the notices behind it.
 8. Samples are only one wolf if a chain of matches links them. Failing to conflict isn't enough.
+9. Samples are grouped by their latest results, and each standing sample is either in a wolf or
+   listed as unresolved.
 
 ## Other rules
 - The new register takes a day's notices together, so a result that's replaced on the same day never

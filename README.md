@@ -56,6 +56,8 @@ with none. The most complete samples are placed first.
 These hold of the new register, whatever verdicts Python gives (src/rules.stet has the terms):
 
 - It takes every notice that it's given, and holds the last one about each sample.
+- No verdict is stale. For any two standing samples, the register has a verdict that Python gave on
+  their latest results, and a withdrawn sample matches nothing.
 - No sample is in two wolves, and no wolf holds two samples that conflict.
 - No wolf holds a sample that fits another wolf.
 - Every wolf has a sample, and a chain of matches inside it links each of its samples to the others.
@@ -75,7 +77,7 @@ These hold of the new register, whatever verdicts Python gives (src/rules.stet h
 
 ## What's only tested
 
-- The Python code, and storing its verdicts and keeping them up to date as results change.
+- The Python code.
 - That the grouping is given just the standing samples that have enough markers, and that the
   order of arrival doesn't change the wolves.
 - That the report prints the matchup faithfully.

@@ -17,10 +17,28 @@ pub fn Evidence.new() -> Evidence { Evidence { verdicts: Map() } }
 fn pair(a: Sample, b: Sample) -> (Sample, Sample) { (min(a, b), max(a, b)) }
 
 pub fn Evidence.record(edit self, a: Sample, b: Sample, verdict: Verdict) {
+  claim every x: Sample {
+    every y: Sample {
+      @verdict(x, y)
+        == if (x == a and y == b) or (x == b and y == a) {
+          verdict
+        } else {
+          (old self).verdict(x, y)
+        }
+    }
+  }
+
   @verdicts[pair(a, b)] = verdict
 }
 
 pub fn Evidence.forget(edit self, samples: Set<Sample>) {
+  claim every a: Sample {
+    every b: Sample {
+      @verdict(a, b)
+        == if samples.has(a) or samples.has(b) { :conflicting } else { (old self).verdict(a, b) }
+    }
+  }
+
   @verdicts.retain(((a, b), _) => not samples.has(a) and not samples.has(b))
 }
 

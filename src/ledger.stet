@@ -32,14 +32,9 @@ pub fn Ledger.new() -> Ledger { Ledger {} }
 
 pub fn Ledger.name(self, sample: Sample) -> Str { @latest[sample].sample }
 
-// The sample has a result, which hasn't been withdrawn.
-pub spec fn Ledger.stands(self, sample: Sample) -> Bool {
-  sample < @latest.size and @latest[sample].news is :reported(_)
-}
-
-// These markers are the result that stands for the sample.
-pub spec fn Ledger.reads(self, sample: Sample, markers: Markers) -> Bool {
-  sample < @latest.size and @latest[sample].news is :reported(read) and read == markers
+// The result that stands for a sample, or none if it was withdrawn.
+pub spec fn Ledger.result(self, sample: Sample) -> Markers? {
+  if sample < @latest.size and @latest[sample].news is :reported(read) { some(read) } else { none }
 }
 
 // The sample's news is as it was in the earlier ledger.
@@ -84,9 +79,9 @@ fn Ledger.file_one(edit self, notice: Notice) -> Change {
 }
 
 pub fn Ledger.standing(self) -> List<Standing> {
-  claim every each in result { @reads(each.sample, each.markers) }
+  claim every each in result { @result(each.sample) == each.markers }
   claim every sample: Sample {
-    if @stands(sample) {
+    if @result(sample) is not none {
       any each in result { each.sample == sample }
     }
   }
@@ -95,9 +90,12 @@ pub fn Ledger.standing(self) -> List<Standing> {
 
   var standing = List<Standing>()
   for sample, notice in @latest {
-    invariant every each in standing { each.sample < sample and @reads(each.sample, each.markers) }
+    invariant every each in standing {
+      each.sample < sample and @result(each.sample) == each.markers
+    }
+
     invariant every done in 0..sample {
-      if @stands(done) {
+      if @result(done) is not none {
         any each in standing { each.sample == done }
       }
     }

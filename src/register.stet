@@ -1,5 +1,4 @@
 // The new register. It asks the Python comparison about each result, and regroups after each day.
-import time
 import ./evidence { Evidence, Sample }
 import ./grouping
 import ./ledger { Change, Ledger, Standing }
@@ -7,15 +6,19 @@ import ./legacy { Animal, Legacy }
 import ./markers { Markers }
 import ./roster { Label, Retirement, Roster, format_label }
 import ./rules
+import ./transcript { Transcript }
+import ./verdicts
 import ./winter { News, Notice }
 
 pub type Register {
   pub readonly ledger: Ledger = Ledger.new(),
+  transcript: Transcript = Transcript.new(),
   pub readonly evidence: Evidence = Evidence.new(),
   pub readonly roster: Roster = Roster.new(),
   // For each retired label, the changes on its last day that bore on it.
   causes: Map<Label, List<Change>> = Map(),
 }
+  claim verdicts.are_current(@transcript, @ledger, @evidence, Set())
   claim rules.are_sound(@evidence, @roster.wolves.map(wolf => wolf.samples))
   claim rules.are_unambiguous(@evidence, @roster.wolves.map(wolf => wolf.samples))
 
@@ -58,7 +61,11 @@ fn Register.receive(edit self, day: [Notice]) {
   changes = @ledger.file(day)
   retired_before = @roster.retirements.size
   earlier_matches = @evidence.matches()
-  @regroup(Set.of(changes.map(change => change.sample)), day[0].date)
+  changed = Set.of(changes.map(change => change.sample))
+  verdicts.compare_again(edit @transcript, @ledger, edit @evidence, changed)
+  groups = grouping.group(@evidence, rank(@ledger, @evidence))
+  @roster.relabel(@evidence, groups, day[0].date)
+  prove @roster.wolves.map(wolf => wolf.samples) == groups
 
   // A notice can act through a match that it took away, so yesterday's matches count too.
   matches = earlier_matches + @evidence.matches()
@@ -83,30 +90,13 @@ pub fn Register.causes_of(self, retirement: Retirement) -> [Change] {
   @causes.get(retirement.wolf.label) else panic("causes are kept as each label is retired")
 }
 
-fn Register.regroup(edit self, changed: Set<Sample>, date: time.Date) {
-  standing = @ledger.standing()
-  compare_again(edit @evidence, standing, changed)
-
-  // Ties go by name and not by number, so that the order of arrival has no say.
-  ranked = standing
-    .filter(each => has_enough_markers(@evidence, each.sample))
-    .sorted_by(each => (-markers.count_read(each.markers), @ledger.name(each.sample)))
+// The standing samples that have enough markers, with the most complete first. Ties go by name and
+// not by number, so that the order of arrival has no say.
+fn rank(ledger: Ledger, evidence: Evidence) -> List<Sample> {
+  ledger.standing()
+    .filter(each => has_enough_markers(evidence, each.sample))
+    .sorted_by(each => (-markers.count_read(each.markers), ledger.name(each.sample)))
     .map(each => each.sample)
-  groups = grouping.group(@evidence, ranked)
-  @roster.relabel(@evidence, groups, date)
-  prove @roster.wolves.map(wolf => wolf.samples) == groups
-}
-
-fn compare_again(edit evidence: Evidence, standing: [Standing], changed: Set<Sample>) {
-  fresh = standing.filter(each => changed.has(each.sample))
-  links = Legacy.compare(fresh.map(each => each.markers), standing.map(each => each.markers))
-
-  evidence.forget(changed)
-  for at, each in fresh {
-    for link in links[at] {
-      evidence.record(each.sample, standing[link.other].sample, link.verdict)
-    }
-  }
 }
 
 // The comparison decides how many markers are enough: with fewer, a sample can't match itself.
