@@ -62,9 +62,10 @@ These hold of the new register, whatever verdicts Python gives (src/rules.stet h
 - No wolf holds a sample that fits another wolf.
 - Every wolf has a sample, and a chain of matches inside it links each of its samples to the others.
 - Two wolves with a match between them also have a conflict between them.
-- The grouping only leaves out a sample that it's given if that sample fits two distinct wolves, or
-  if placing it would leave some sample fitting two.
-- The grouping always ends.
+- No wolf holds a sample that was withdrawn or has too few markers. Any other sample is only left out
+  if it fits two distinct wolves, or if placing it would leave some sample fitting two.
+- The unresolved samples are just the standing ones that are in no wolf.
+- Each day's wolves are grouped afresh, with no regard to yesterday's, and the grouping always ends.
 - No two wolves have the same label, and a retired label is never used again.
 - At each regrouping, every label that led to a wolf goes on to lead to all the wolves that replace it.
   So does one that led to a retired wolf, to a wolf that holds one of its last samples. A label leads
@@ -78,8 +79,7 @@ These hold of the new register, whatever verdicts Python gives (src/rules.stet h
 ## What's only tested
 
 - The Python code.
-- That the grouping is given just the standing samples that have enough markers, and that the
-  order of arrival doesn't change the wolves.
+- That the order of arrival doesn't change the wolves.
 - That the report prints the matchup faithfully.
 - That each merge and split names the notices behind it.
 - Reading files, inventing winters and the wording of reports.

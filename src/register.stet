@@ -1,5 +1,5 @@
 // The new register. It asks the Python comparison about each result, and regroups after each day.
-import ./evidence { Evidence, Sample }
+import ./evidence { Evidence, Group, Sample }
 import ./grouping
 import ./ledger { Change, Ledger, Standing }
 import ./legacy { Animal, Legacy }
@@ -21,6 +21,23 @@ pub type Register {
   claim verdicts.are_current(@transcript, @ledger, @evidence, Set())
   claim rules.are_sound(@evidence, @roster.wolves.map(wolf => wolf.samples))
   claim rules.are_unambiguous(@evidence, @roster.wolves.map(wolf => wolf.samples))
+  claim covers_the_standing(@ledger, @evidence, @roster.wolves.map(wolf => wolf.samples))
+
+// The sample has a result, and enough markers to match itself.
+spec fn is_usable(ledger: Ledger, evidence: Evidence, sample: Sample) -> Bool {
+  ledger.result(sample) is not none and evidence.verdict(sample, sample) == :matching
+}
+
+// The wolves hold only usable samples, and none of those is left out without a reason.
+spec fn covers_the_standing(ledger: Ledger, evidence: Evidence, wolves: [Group]) -> Bool {
+  every sample: Sample {
+    if is_usable(ledger, evidence, sample) {
+      rules.is_accounted_for(evidence, wolves, sample)
+    } else {
+      not rules.is_placed(wolves, sample)
+    }
+  }
+}
 
 // `tangled` means that placing the sample would leave it, or another, fitting two wolves.
 pub type Reason = too_few_markers | fits_several(List<Label>) | tangled
@@ -58,6 +75,10 @@ fn Register.receive(edit self, day: [Notice]) {
   require not day.is_empty()
   claim @ledger.received == old @ledger.received + day
 
+  // Yesterday's wolves have no say in today's.
+  claim @roster.wolves.map(wolf => wolf.samples)
+    == grouping.group(@evidence, rank(@ledger, @evidence))
+
   changes = @ledger.file(day)
   retired_before = @roster.retirements.size
   earlier_matches = @evidence.matches()
@@ -93,6 +114,8 @@ pub fn Register.causes_of(self, retirement: Retirement) -> [Change] {
 // The standing samples that have enough markers, with the most complete first. Ties go by name and
 // not by number, so that the order of arrival has no say.
 fn rank(ledger: Ledger, evidence: Evidence) -> List<Sample> {
+  claim every sample: Sample { result.has(sample) == is_usable(ledger, evidence, sample) }
+
   ledger.standing()
     .filter(each => has_enough_markers(evidence, each.sample))
     .sorted_by(each => (-markers.count_read(each.markers), ledger.name(each.sample)))
@@ -112,6 +135,8 @@ pub fn Register.names(self, samples: [Sample]) -> List<Text> {
 
 // The wolves as the old register would list them, with the oldest label first.
 pub fn Register.animals(self) -> List<Animal> {
+  claim result.size == @roster.wolves.size
+
   @roster.wolves
     .sorted_by(wolf => wolf.label)
     .map(wolf => Animal { label: format_label(wolf.label), samples: @names(wolf.samples) })
@@ -119,11 +144,26 @@ pub fn Register.animals(self) -> List<Animal> {
 
 // The standing samples that are in no wolf, by name.
 pub fn Register.unresolved(self) -> List<Unresolved> {
-  placed = Set.of(@roster.wolves.flat_map(wolf => wolf.samples))
+  claim every sample, notice in @ledger.latest {
+    result.any(each => each.name == notice.sample)
+      == (notice.news is :reported(_) and not @roster.wolves.any(wolf => wolf.samples.has(sample)))
+  }
+
+  placed = @placed()
   @ledger.standing()
     .filter(each => not placed.has(each.sample))
     .map(each => Unresolved { name: @name(each.sample), reason: @reason(each.sample) })
     .sorted_by(each => each.name[..])
+}
+
+fn Register.placed(self) -> Set<Sample> {
+  claim every sample: Sample {
+    result.has(sample) == any wolf in @roster.wolves { wolf.samples.has(sample) }
+  }
+
+  var placed = Set<Sample>()
+  for wolf in @roster.wolves { placed.extend(wolf.samples) }
+  placed
 }
 
 fn Register.reason(self, sample: Sample) -> Reason {

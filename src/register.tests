@@ -54,6 +54,12 @@ test "a sample is tangled if placing it would leave another fitting two wolves" 
   expect register.unresolved() == [Unresolved { name: "d", reason: :tangled }]
 }
 
+test "the most complete samples are placed first, and then by name" {
+  register = after("d:111111-- b:2222222- c:33333333 a:-4444444 e:55555--- f:66666666 f")
+  expect rank(register.ledger, register.evidence).map(sample => Text(register.name(sample)))
+    == ["c", "a", "b", "d"]
+}
+
 // Four markers always agree, so the other four decide between a match, a conflict and neither.
 type Digit = Int where 1 <= it <= 2
 type Name = a | b | c | d | e | f
