@@ -1,3 +1,4 @@
+import random
 import ./legacy { Verdict }
 
 // The verdicts on a few samples, as a full square. The checks below read this, and not Evidence.
@@ -25,12 +26,18 @@ fn world(size: Int, pairs: Str) -> World {
 }
 
 fn World.groups(self) -> List<Group> {
+  @groups_when_numbered(List.filled_by(@verdicts.size, at => Sample(at)))
+}
+
+// The grouping knows each sample by its entry in `numbers`, and the result has the world's own.
+fn World.groups_when_numbered(self, numbers: [Sample]) -> List<Group> {
   var evidence = Evidence.new()
   for a, row in @verdicts {
-    for b, verdict in row { evidence.record(a, b, verdict) }
+    for b, verdict in row { evidence.record(numbers[a], numbers[b], verdict) }
   }
 
-  group(evidence, List.filled_by(@verdicts.size, at => Sample(at))).map(g => g.sorted()).sorted()
+  positions = Map.of_pairs(List.filled_by(numbers.size, at => (numbers[at], Sample(at))))
+  group(evidence, numbers).map(wolf => wolf.map(number => positions[number]).sorted()).sorted()
 }
 
 fn World.has(self, verdict: Verdict, first: [Sample], second: [Sample]) -> Bool {
@@ -121,4 +128,12 @@ test "the rules hold for every set of verdicts on five samples" {
 
 test "the rules hold for any verdicts on twelve samples" (verdicts: [Verdict; 144]) {
   World.new(12, (a, b) => verdicts[a * 12 + b]).check_rules()
+}
+
+// A sample's number is all that the grouping could learn of when it arrived.
+test "the samples' numbers have no say" (verdicts: [Verdict; 144], seed: u64) {
+  each_world = World.new(12, (a, b) => verdicts[a * 12 + b])
+  var numbers = List.filled_by(30, at => Sample(at)), rng = random.new(seed)
+  rng.shuffle(edit numbers)
+  expect each_world.groups_when_numbered(numbers[..12]) == each_world.groups()
 }

@@ -33,6 +33,37 @@ test "the order of a marker's alleles doesn't matter" {
   expect links(grey, "2/1 1/2 1/2 1/2 1/2 1/2 2/1") == [Link { other: 0, verdict: :matching }]
 }
 
+type Length = Int where 1 <= it <= 2
+type Reading = [(Length, Length)?; 4]
+
+// Four more markers always agree, so these four decide the verdict.
+fn completed(reading: Reading) -> markers.Markers {
+  markers.parse("1/2 1/2 1/2 1/2")
+    + reading.map(pair => pair.map(((first, second)) => markers.Marker { first, second }))
+}
+
+fn plain_verdict(first: Reading, second: Reading) -> Verdict {
+  var shared = 4
+  for at, marker in first {
+    some((a, b)) = marker else continue
+    some((c, d)) = second[at] else continue
+    if (min(a, b), max(a, b)) != (min(c, d), max(c, d)) { return :conflicting }
+    shared += 1
+  }
+
+  if shared >= 6 { :matching } else { :unclear }
+}
+
+// The register asks about a pair either way round, and among whatever else has changed that day.
+test "a verdict depends on its two results alone" (fresh: List<Reading>, others: List<Reading>) {
+  rows = Legacy.compare(fresh.map(each => completed(each)), others.map(each => completed(each)))
+  expect rows == fresh.map(first => {
+    List
+      .filled_by(others.size, at => Link { other: at, verdict: plain_verdict(first, others[at]) })
+      .filter(link => link.verdict != :conflicting)
+  })
+}
+
 test "a sample goes to the first plausible animal" {
   expect register_of([("a", grey), ("b", brown), ("c", either)]).summary() == "U1=a+c U2=b"
 }

@@ -1,5 +1,8 @@
 // These tests call the real Python comparison.
+import random
 import ./helpers { are_matching, day, final_results, notices, shared_markers, tangled_winter }
+import ./invent
+import ./markers { Markers }
 
 fn after(words: Str) -> Register { Register.after(notices(words)) }
 
@@ -81,31 +84,67 @@ fn notices_of(steps: [Step]) -> List<Notice> {
   all
 }
 
-test "the rules hold of the markers themselves, after any notices" (steps: List<Step>) {
-  all = notices_of(steps.first_items(30))
-  register = Register.after(all)
+fn fits(read: Markers, wolf: [Markers]) -> Bool {
+  wolf.all(other => shared_markers(read, other) is not none)
+    and wolf.any(other => are_matching(read, other))
+}
+
+// Judges the register by the markers that stand after these notices, and not by its own verdicts.
+fn Register.check_rules(self, all: [Notice]) {
   results = final_results(all)
-  listed = register.groups().flat_map(group => group) + register.unresolved().map(each => each.name)
+  unresolved = @unresolved()
+  listed = @groups().flat_map(group => group) + unresolved.map(each => each.name)
   expect listed.sorted() == results.keys().sorted()
 
+  wolves =
+    Map.of(@roster.wolves, wolf => (wolf.label, @names(wolf.samples).map(name => results[name])))
   for name, read in results {
-    fitted = register.groups().filter(group => {
-      counts = group.map(other => shared_markers(read, results[other]))
-      not counts.has(none) and counts.any(count => count is some(n) and n >= 6)
-    })
-
-    for group in register.groups() {
-      if group.has(name) { expect fitted == [group] }
+    fitted = wolves.keys().filter(label => fits(read, wolves[label])).sorted()
+    if @roster.wolves.first_where(wolf => @names(wolf.samples).has(name)) is some(home) {
+      expect fitted == [home.label]
+      continue
     }
+
+    theirs = fitted.flat_map(label => wolves[label])
+    reason: Reason = if not are_matching(read, read) {
+      :too_few_markers
+    } else if theirs.any(first => theirs.any(second => shared_markers(first, second) is none)) {
+      :fits_several(fitted)
+    } else {
+      :tangled
+    }
+
+    expect unresolved.filter(each => each.name == name) == [Unresolved { name, reason }]
   }
 }
 
-test "only the results that stand decide the wolves, in whatever order" (steps: List<Step>) {
-  all = notices_of(steps.first_items(30))
-  at_once = final_results(all)
+// Compares the register with one that gets just the standing results, on one day and in a new
+// order.
+fn Register.check_order(self, all: [Notice], seed: u64) {
+  results = final_results(all)
     .map((sample, read) => { Notice { date: day(0), sample, news: :reported(read) } })
+  for at_once in [results.reversed(), shuffled(results, seed)] {
+    expect @groups() == Register.after(at_once).groups()
+  }
+}
 
-  expect Register.after(all).groups() == Register.after(at_once.reversed()).groups()
+fn shuffled(take all: List<Notice>, seed: u64) -> List<Notice> {
+  var rng = random.new(seed)
+  rng.shuffle(edit all)
+  all
+}
+
+test "the rules hold of the markers themselves, after any notices" (steps: List<Step>) {
+  all = notices_of(steps.first_items(30))
+  Register.after(all).check_rules(all)
+}
+
+test "only the results that stand decide the wolves, in whatever order" (
+  steps: List<Step>,
+  seed: u64,
+) {
+  all = notices_of(steps.first_items(30))
+  Register.after(all).check_order(all, seed)
 }
 
 // Calls `check` with each day's notices, those that came earlier, and the register on either side.
@@ -117,6 +156,30 @@ fn for_each_day(all: [Notice], check: fn([Notice], [Notice], Register, Register)
     check(all[..done], today, before, register)
     done += today.size
   }
+}
+
+test "the rules hold on every day of a tangled winter" (seed: u64) {
+  set_time_limit(120s)
+  for_each_day(
+    tangled_winter(seed),
+    (earlier, today, _, register) => register.check_rules(earlier + today),
+  )
+}
+
+test "the order has no say on any day of a tangled winter" (seed: u64) {
+  set_time_limit(120s)
+  for_each_day(
+    tangled_winter(seed),
+    (earlier, today, _, register) => register.check_order(earlier + today, seed),
+  )
+}
+
+test "an invented winter keeps the rules, in whatever order" (seed: u64) {
+  set_time_limit(120s)
+  all = invent.winter(seed, 2).notices
+  register = Register.after(all)
+  register.check_rules(all)
+  register.check_order(all, seed)
 }
 
 fn Register.retired_since(self, before: Register) -> [Retirement] {
@@ -145,6 +208,7 @@ test "with one notice a day, every retirement names that notice" (seed: u64) {
 }
 
 test "every retirement names a notice, and happens without any that it doesn't name" (seed: u64) {
+  set_time_limit(120s)
   for_each_day(tangled_winter(seed), (earlier, today, before, register) => {
     for retirement in register.retired_since(before) {
       named = register.cause_names(retirement)

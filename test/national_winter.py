@@ -7,20 +7,28 @@ import subprocess
 from concurrent.futures import ThreadPoolExecutor
 
 
-def run(command):
-    arguments = [os.environ["PROGRAM"], command, "--packs", "70"]
-    return subprocess.run(arguments, check=True, capture_output=True, text=True).stdout
+def run(arguments):
+    command = [os.environ["PROGRAM"], *arguments.split()]
+    return subprocess.run(command, check=True, capture_output=True, text=True).stdout
 
 
 def rows(section):
     return {name: rest for name, *rest in map(str.split, section.splitlines()[1:])}
 
 
-with ThreadPoolExecutor() as pool:
-    notices, listing, comparison = pool.map(run, ["notices", "list", "compare"])
-
+notices = run("notices --packs 70")
 latest = {row["sample"]: row["result"] for row in csv.DictReader(notices.splitlines())}
 results = {sample: result.split() for sample, result in latest.items() if result != "withdrawn"}
+
+# The same winter, had the lab sent just its final results, on one day and in the opposite order.
+with open("at_once.csv", "w") as file:
+    print("date,sample,result", file=file)
+    for sample, result in reversed(results.items()):
+        print(f"2027-06-01,{sample},{' '.join(result)}", file=file)
+
+with ThreadPoolExecutor() as pool:
+    listing, comparison, at_once = pool.map(run, ["list --packs 70", "compare --packs 70", "list --file at_once.csv"])
+
 wolves, unresolved, retired = map(rows, listing.split("\n\n"))
 assert len(results) > 2500 and len(wolves) > 400 and len(retired) > 100
 
@@ -45,6 +53,9 @@ expected_fits = placed + [(sample, labels_in(reason)) for sample, reason in unre
 assert sorted(sample for sample, _ in expected_fits) == sorted(results)
 for sample, expected in expected_fits:
     assert [wolf for wolf in wolves if fits(sample, wolf)] == expected, sample
+
+# Only the results that stand decide the wolves.
+assert sorted(rows(at_once.split("\n\n")[0]).values()) == sorted(wolves.values())
 
 # Every label is either in use or retired, and a retired one leads only to those in use.
 assert sorted(int(label[1:]) for label in [*wolves, *retired]) == list(range(1, len(wolves) + len(retired) + 1))
