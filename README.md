@@ -70,6 +70,7 @@ These hold of the new register, whatever verdicts Python gives (src/rules.stet h
 - At each regrouping, every label that led to a wolf goes on to lead to all the wolves that replace it.
   So does one that led to a retired wolf, to a wolf that holds one of its last samples. A label leads
   to no other wolves, and one that's in use leads to its own wolf alone.
+- A retired label always leads to the wolves that now hold the samples that it last had.
 - A wolf has the oldest label of those that it alone replaces, or else a new one. Each retirement is
   recorded with just the wolves that replaced that one.
 - The matchup has each animal of each register exactly once. Two animals are matched up if a chain of

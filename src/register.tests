@@ -44,6 +44,12 @@ test "an earlier match is given up when a second wolf fits, and made again when 
   expect after("{before} b:1111112").summary() == "1=a 2=b+c"
 }
 
+test "a result that's replaced on the same day moves no label" {
+  slip = notices("b:222222 b:111111").map(notice => Notice { ..notice, date: day(2) })
+  register = Register.after(notices("a:111111 b:111111") + slip)
+  expect register.summary() == "1=a+b" and register.roster.retirements.is_empty()
+}
+
 test "a sample with too few markers is no wolf" {
   register = after("a:11111--")
   expect register.summary() == ""

@@ -54,9 +54,26 @@ test "a trail tells of each label on the way" {
     """
 }
 
+test "a trail and the listing give each retired label's wolves" (seed: u64) {
+  register = Register.after(tangled_winter(seed))
+  listed = lines_under(listing(register), "retired label")
+  for retirement in register.roster.retirements {
+    label = format_label(retirement.wolf.label)
+    heirs = register.roster.leads_to(retirement.wolf.label).map(wolf => format_label(wolf.label))
+    story = trail(register, retirement.wolf.label) else panic("{label} was issued")
+    expect story.starts_with("{retirement.date}  {label} ")
+
+    rows = story.lines().filter(line => line.starts_with(" ")).map(line => line.trim().cut(' ').0)
+    expect rows.map(row => Text(row)).sorted() == heirs.sorted()
+    [words] = listed.filter(each => each[0] == label) else panic("{label} is listed once")
+    told = words[1..].filter(word => word.starts_with("W")).map(word => Text(word.trim_suffix(",")))
+    expect told.sorted() == heirs.sorted()
+  }
+}
+
 // The words of each line under a heading, down to the next blank line.
 fn lines_under(text: Str, heading: Str) -> List<List<Str>> {
-  block = text.split_text("\n\n").first_where(each => each.lines()[0].ends_with(heading)) else ""
+  block = text.split_text("\n\n").first_where(each => each.lines()[0].contains(heading)) else ""
   block.lines().filter(line => line.starts_with(" ")).map(line => line.words().list())
 }
 

@@ -40,6 +40,14 @@ pub type Roster {
       and retired.wolf.label <= @labels_issued
       and every wolf in @wolves { wolf.label != retired.wolf.label }
   }
+  // Whoever has an old label can always find the wolves that now hold its last samples.
+  claim every retired in @retirements {
+    every wolf in @wolves {
+      if share_a_sample(wolf.samples, retired.wolf.samples) {
+        wolf.known_as.has(retired.wolf.label)
+      }
+    }
+  }
   // Only a retired label is handed on, so one that's in use leads to its own wolf alone.
   claim every wolf in @wolves { has_only_retired_aliases(wolf, @retirements) }
   claim every retired in @retirements { has_only_retired_aliases(retired.wolf, @retirements) }
@@ -178,6 +186,17 @@ pub fn Roster.relabel(edit self, evidence: Evidence, groups: [Group], date: time
       retired,
       heirs(evidence, groups, retired.wolf.samples),
     )
+  }
+
+  // Without this step, the search for the claim about old labels takes several times as long.
+  prove every retired in retiring {
+    every wolf in wolves {
+      if share_a_sample(wolf.samples, retired.wolf.samples) {
+        wolf.known_as.has(retired.wolf.label)
+      }
+    }
+  } by {
+    holding_is_replacing(evidence, groups, retired.wolf.samples)
   }
 
   @retirements.extend(retiring)

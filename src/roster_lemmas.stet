@@ -38,3 +38,9 @@ proof fn labeling_names_heirs(
 
   prove every at, wolf in wolves { retired.heirs.has(wolf.label) == found.has(at) }
 }
+
+proof fn holding_is_replacing(evidence: Evidence, groups: [Group], earlier: [Sample]) {
+  claim every group in groups {
+    if share_a_sample(group, earlier) { replaces(evidence, groups, group, earlier) }
+  }
+}
