@@ -80,24 +80,6 @@ pub proof fn joining_is_disjoint(
   claim (groups.filter(group => not could_be(evidence, sample, group)) + [joined]).count(
     group => group.has(member)
   ) <= 1
-
-  one_home(groups, member)
-}
-
-// A group that the sample fits lies wholly on the sample's side of any cut.
-proof fn fitted_group_follows(
-  evidence: Evidence,
-  group: [Sample],
-  sample: Sample,
-  joined: [Sample],
-  part: Set<Sample>,
-) {
-  require is_linked(evidence, group), could_be(evidence, sample, group)
-  require joined.has(sample), every member in group { joined.has(member) }
-  require is_cut_off(evidence, joined, part)
-  claim every member in group { part.has(member) == part.has(sample) }
-
-  prove is_cut_off(evidence, group, part)
 }
 
 pub proof fn joining_is_linked(
@@ -112,14 +94,6 @@ pub proof fn joining_is_linked(
   prove every part: Set<Sample> {
     if is_cut_off(evidence, joined, part) {
       every member in joined { part.has(member) == part.has(sample) }
-    }
-  } by {
-    prove every group in groups {
-      if could_be(evidence, sample, group) {
-        every member in group { part.has(member) == part.has(sample) }
-      }
-    } by {
-      fitted_group_follows(evidence, group, sample, joined, part)
     }
   }
 }

@@ -50,15 +50,7 @@ pub fn Ledger.file(edit self, day: [Notice]) -> List<Change> {
   }
 
   var changes = List<Change>()
-  for at, notice in day {
-    invariant @received == old @received + day[..at] and changes.size == at
-    invariant every sample: Sample {
-      @keeps(old self, sample) or any change in changes { change.sample == sample }
-    }
-
-    changes.push(@file_one(notice))
-  }
-
+  for notice in day { changes.push(@file_one(notice)) }
   changes
 }
 
@@ -93,14 +85,6 @@ pub fn Ledger.standing(self) -> List<Standing> {
     invariant every each in standing {
       each.sample < sample and @result(each.sample) == each.markers
     }
-
-    invariant every done in 0..sample {
-      if @result(done) is not none {
-        any each in standing { each.sample == done }
-      }
-    }
-
-    invariant standing.all_distinct(each => each.sample)
 
     if notice.news is :reported(read) { standing.push(Standing { sample, markers: read }) }
   }

@@ -56,31 +56,10 @@ spec fn is_join(linked: [Match], wolf: Animal, joined: Match) -> Bool {
     })
 }
 
-proof fn flattening_keeps_animal(matches: [Match], animal: Animal) {
-  claim matches.flat_map(each => each.in_old).has(animal)
-    == any each in matches { each.in_old.has(animal) }
-  claim matches.flat_map(each => each.in_new).has(animal)
-    == any each in matches { each.in_new.has(animal) }
-
-  if matches.size > 0 { flattening_keeps_animal(matches[..matches.size - 1], animal) }
-}
-
 proof fn flattening_is_join(linked: [Match], wolf: Animal, joined: Match) {
   require joined.in_old == linked.flat_map(each => each.in_old)
   require joined.in_new == linked.flat_map(each => each.in_new) + [wolf]
   claim is_join(linked, wolf, joined)
-
-  prove every animal: Animal {
-    joined.in_old.has(animal) == any each in linked { each.in_old.has(animal) }
-  } by {
-    flattening_keeps_animal(linked, animal)
-  }
-
-  prove every other: Animal {
-    joined.in_new.has(other) == (other == wolf or any each in linked { each.in_new.has(other) })
-  } by {
-    flattening_keeps_animal(linked, other)
-  }
 }
 
 proof fn joining_is_linked(linked: [Match], wolf: Animal, joined: Match) {

@@ -154,6 +154,12 @@ pub fn Roster.relabel(edit self, evidence: Evidence, groups: [Group], date: time
     }
 
     invariant every i, wolf in wolves {
+      every each in successions {
+        if each.heirs.has(i) { inherits(wolf.known_as, each.wolf) }
+      }
+    }
+
+    invariant every i, wolf in wolves {
       every label in wolf.known_as {
         label == wolf.label
           or is_handed_to(successions, label, i)
@@ -188,15 +194,15 @@ pub fn Roster.relabel(edit self, evidence: Evidence, groups: [Group], date: time
     )
   }
 
-  // Without this step, the search for the claim about old labels takes several times as long.
-  prove every retired in retiring {
-    every wolf in wolves {
-      if share_a_sample(wolf.samples, retired.wolf.samples) {
-        wolf.known_as.has(retired.wolf.label)
-      }
+  // A wolf that holds a sample of one that's retiring is its heir, and so answers to its label.
+  prove every each in successions {
+    every at, wolf in wolves {
+      if share_a_sample(wolf.samples, each.wolf.samples) { wolf.known_as.has(each.wolf.label) }
     }
   } by {
-    holding_is_replacing(evidence, groups, retired.wolf.samples)
+    holding_is_replacing(evidence, groups, each.wolf.samples)
+    prove each.wolf.known_as.has(each.wolf.label)
+    prove if share_a_sample(groups[at], each.wolf.samples) { each.heirs.has(at) }
   }
 
   @retirements.extend(retiring)

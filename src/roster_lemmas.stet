@@ -13,7 +13,6 @@ proof fn one_position_is_sole_heir(
     (found == [at]) == is_sole_heir(evidence, groups, at, earlier)
   }
 
-  if found.size > 0 { prove replaces(evidence, groups, groups[found[0]], earlier) }
   if found.size > 1 {
     prove found[0] != found[1] and replaces(evidence, groups, groups[found[1]], earlier)
   }
@@ -35,8 +34,6 @@ proof fn labeling_names_heirs(
 
   require retired.heirs == found.map(at => wolves[at].label)
   claim names_its_heirs(evidence, groups, wolves, retired)
-
-  prove every at, wolf in wolves { retired.heirs.has(wolf.label) == found.has(at) }
 }
 
 proof fn holding_is_replacing(evidence: Evidence, groups: [Group], earlier: [Sample]) {

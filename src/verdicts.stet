@@ -48,29 +48,17 @@ pub fn compare_again(
   proved require are_current(transcript, ledger, evidence, changed)
   claim are_current(transcript, ledger, evidence, Set())
 
-  spec earlier = transcript
   standing = ledger.standing()
   fresh = standing.filter(each => changed.has(each.sample))
   links = transcript.compare(fresh.map(each => each.markers), standing.map(each => each.markers))
-  proof extending_keeps_current(earlier, transcript, ledger, evidence, changed)
 
   evidence.forget(changed)
   for at, each in fresh {
+    // Forgetting left only blanks to fill, and each row fills all of one sample's.
     invariant are_current_or_blank(transcript, ledger, evidence, changed)
     invariant every done in fresh[..at] { is_done(transcript, ledger, evidence, done.sample) }
 
     row = links[at]
-    prove each.markers == fresh.map(one => one.markers)[at]
-    prove every j, other in standing {
-      every verdict: Verdict {
-        if says(row, j, verdict) {
-          is_current(transcript, ledger, each.sample, other.sample, verdict)
-        }
-      }
-    } by {
-      prove other.markers == standing.map(one => one.markers)[j]
-    }
-
     spec before = evidence
     record_links(edit evidence, each.sample, row, standing)
     proof recording_makes_current(
@@ -84,9 +72,7 @@ pub fn compare_again(
 fn record_links(edit evidence: Evidence, sample: Sample, links: [Link], standing: [Standing]) {
   claim are_recorded(old evidence, evidence, sample, links, standing)
 
-  for at, link in links {
-    invariant are_recorded(old evidence, evidence, sample, links[..at], standing)
-
+  for link in links {
     evidence.record(sample, standing[link.other].sample, link.verdict)
   }
 }

@@ -1,17 +1,6 @@
 // Why comparing just the changed samples leaves no verdict stale.
 part of verdicts
 
-proof fn extending_keeps_current(
-  earlier: Transcript,
-  transcript: Transcript,
-  ledger: Ledger,
-  evidence: Evidence,
-  changed: Set<Sample>,
-) {
-  require transcript.extends(earlier), are_current(earlier, ledger, evidence, changed)
-  claim are_current(transcript, ledger, evidence, changed)
-}
-
 // Each verdict is current, or else was forgotten because one of its samples changed.
 spec fn are_current_or_blank(
   transcript: Transcript,
@@ -120,19 +109,6 @@ proof fn recording_makes_current(
       }
     }
   }
-
-  prove every a: Sample {
-    every b: Sample {
-      after.verdict(a, b) == before.verdict(a, b)
-        or is_current(transcript, ledger, a, b, after.verdict(a, b))
-    }
-  }
-
-  prove every at, other in standing {
-    is_current(transcript, ledger, sample, other.sample, after.verdict(sample, other.sample))
-  } by {
-    cases says(links, at, :conflicting)
-  }
 }
 
 proof fn none_is_left_blank(
@@ -149,9 +125,4 @@ proof fn none_is_left_blank(
   }
 
   claim are_current(transcript, ledger, evidence, Set())
-
-  prove every sample in changed { is_done(transcript, ledger, evidence, sample) }
-  prove every a: Sample {
-    every b: Sample { evidence.verdict(a, b) == evidence.verdict(b, a) }
-  }
 }
