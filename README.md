@@ -53,34 +53,52 @@ with none. The most complete samples are placed first.
 
 ## What's proved
 
-These hold of the new register, whatever verdicts Python gives (src/rules.stet has the terms):
+These hold of the new register, whatever verdicts Python gives (src/rules.stet has the terms). They
+say nothing of a run that stops with a panic, as it would if Python's answer had the wrong shape.
 
-- It takes every notice that it's given, and holds the last one about each sample.
-- No verdict is stale. For any two standing samples, the register has a verdict that Python gave on
-  their latest results, and a withdrawn sample matches nothing.
+**Results and verdicts**
+- The register takes every notice that it's given, and holds the last one about each sample.
+- No verdict is stale. For any two standing samples, it has a verdict that Python gave on their
+  latest results, and a withdrawn sample matches nothing.
+
+**Wolves**
 - No sample is in two wolves, and no wolf holds two samples that conflict.
 - No wolf holds a sample that fits another wolf.
 - Every wolf has a sample, and a chain of matches inside it links each of its samples to the others.
 - Two wolves with a match between them also have a conflict between them.
-- No wolf holds a sample that was withdrawn or has too few markers. Any other sample is only left out
-  if it fits two distinct wolves, or if placing it would leave some sample fitting two.
-- The unresolved samples are just the standing ones that are in no wolf.
+- No wolf holds a sample that was withdrawn, or has too few markers to match itself. Any other sample
+  is only left out if it fits two distinct wolves, or if placing it would leave some sample fitting two.
+- A sample is listed as unresolved if it stands and is in no wolf, and only then.
 - Each day's wolves are grouped afresh, with no regard to yesterday's, and the grouping always ends.
+
+**Labels**
 - No two wolves have the same label, and a retired label is never used again.
-- At each regrouping, every label that led to a wolf goes on to lead to all the wolves that replace it.
-  So does one that led to a retired wolf, to a wolf that holds one of its last samples. A label leads
-  to no other wolves, and one that's in use leads to its own wolf alone.
+- A label that's in use leads to its own wolf alone.
 - A retired label always leads to the wolves that now hold the samples that it last had.
-- A wolf has the oldest label of those that it alone replaces, or else a new one. Each retirement is
-  recorded with just the wolves that replaced that one.
-- The matchup has each animal of each register exactly once. Two animals are matched up if a chain of
-  shared samples links them, and only then.
+- At each regrouping, a label that led to a wolf goes on to lead to all the wolves that replace it.
+  One that led to a retired wolf also leads to those that hold its last samples. It leads to no others.
+- A wolf has the oldest label of those that it alone replaces, or else a new one.
+- Each retirement is recorded with just the wolves that replaced that one.
+
+**The matchup**
+- It has each animal that it's given exactly once. An old and a new animal are matched up if a chain
+  of shared samples links them, and only then.
 - The differences of the matches that aren't one to one add up to the difference in head counts.
 
 ## What's only tested
 
-- The Python code.
-- That the order of arrival doesn't change the wolves.
-- That the report prints the matchup faithfully.
-- That each merge and split names the notices behind it.
-- Reading files, inventing winters and the wording of reports.
+- The Python code and its glue, including that a verdict depends on its two results alone.
+- That the order of arrival doesn't change the wolves. The proofs stop short of two things that it
+  needs: that samples are ranked by completeness and then by name, and that the grouping ignores
+  their numbers.
+- That each merge and split names the notices behind it. A test replays the day without each notice
+  that wasn't named, and expects the same outcome. It skips a notice if the result that it replaced
+  would match another of that day's.
+- That notices are taken a day at a time, and that the labels are updated once a day, by that day's
+  verdicts.
+- The reason that's given for an unresolved sample.
+- Feeding the old register, and turning the wolves into lists of names for the matchup.
+- Reading files, inventing winters, and that the reports print all of this faithfully.
+
+The random tests use winters of up to 40 samples that are made to be ambiguous, and invented ones of
+two packs. test/national_winter.py checks the built program's output on 2,700 samples.
