@@ -54,8 +54,10 @@ pub fn compare_again(
 
   evidence.forget(changed)
   for at, each in fresh {
-    // Forgetting left only blanks to fill, and each row fills all of one sample's.
+    // Forgetting left only blanks to fill.
     invariant are_current_or_blank(transcript, ledger, evidence, changed)
+
+    // Each row fills all of one sample's.
     invariant every done in fresh[..at] { is_done(transcript, ledger, evidence, done.sample) }
 
     row = links[at]
