@@ -63,6 +63,16 @@ test "a sample is tangled if placing it would leave another fitting two wolves" 
   expect register.unresolved() == [Unresolved { name: "d", reason: :tangled }]
 }
 
+test "a wolf is still counted when two more complete samples each fit it and another wolf" {
+  // p, q and r all conflict. x fits p and q, and y fits q and r.
+  register = after("p:1111111-1--- q:1111112---11 r:1111113-2--- x:111111-111-1 y:111111-222-1")
+  expect register.summary() == "1=p 2=q 3=r"
+  expect register.unresolved() == [
+    Unresolved { name: "x", reason: :fits_several([1, 2]) },
+    Unresolved { name: "y", reason: :fits_several([2, 3]) },
+  ]
+}
+
 test "the most complete samples are placed first, and then by name" {
   register = after("d:111111-- b:2222222- c:33333333 a:-4444444 e:55555--- f:66666666 f")
   expect rank(register.ledger, register.evidence).map(sample => Text(register.name(sample)))
