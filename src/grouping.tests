@@ -113,16 +113,80 @@ test "a ring of matches, which no grouping fully explains, still keeps the rules
   world(5, "0=1 1=2 2=3 3=4 0=4").check_rules()
 }
 
-test "the rules hold for every set of verdicts on five samples" {
+fn for_each_world_of_five(check: fn(World)) {
   for code in 0..Int(3).pow(10) {
     var digits = code
-    each_world = World.new(5, (_, _) => {
+    check(World.new(5, (_, _) => {
       verdict = Verdict.all[digits % 3]
       digits /= 3
       verdict
+    }))
+  }
+}
+
+test "the rules hold for every set of verdicts on five samples" {
+  for_each_world_of_five(each_world => each_world.check_rules())
+}
+
+// The wolves keep the rules, and each sample that they leave out fits two distinct ones.
+fn World.is_explained_by(self, wolves: [Group]) -> Bool {
+  for wolf in wolves {
+    if @has(:conflicting, wolf, wolf) or not @is_linked_by_matches(wolf) { return false }
+    touched = wolves.filter(other => other != wolf and @has(:matching, wolf, other))
+    if not touched.all(other => @has(:conflicting, wolf, other)) { return false }
+  }
+
+  for sample in 0..@verdicts.size {
+    fitted = wolves.filter(wolf => @fits(sample, wolf))
+    theirs = fitted.flat_map(wolf => wolf)
+    is_placed = wolves.any(wolf => wolf.has(sample))
+    if is_placed and fitted.size > 1 { return false }
+    if not is_placed and not @has(:conflicting, theirs, theirs) { return false }
+  }
+
+  true
+}
+
+// Every way to make wolves of some of the first samples.
+fn all_groupings(size: Int) -> List<List<Group>> {
+  if size == 0 { return [[]] }
+  sample = Sample(size - 1)
+  var all = List<List<Group>>()
+  for wolves in all_groupings(size - 1) {
+    all.push(wolves)
+    all.push(wolves + [[sample]])
+    for at in 0..wolves.size {
+      var joined = wolves
+      joined[at].push(sample)
+      all.push(joined)
+    }
+  }
+
+  all
+}
+
+test "of five samples, one is only left out for fitting two wolves, unless no grouping does that" {
+  groupings = all_groupings(5)
+  for_each_world_of_five(each_world => {
+    if each_world.is_explained_by(each_world.groups()) { return }
+    expect groupings.filter(wolves => each_world.is_explained_by(wolves)) == []
+  })
+}
+
+fn all_orders(size: Int) -> List<List<Int>> {
+  if size == 0 { return [[]] }
+  all_orders(size - 1)
+    .flat_map(order => List.filled_by(size, at => order[..at] + [size - 1] + order[at..]))
+}
+
+test "a chain of wolves, with a sample between each two, is counted in full in any order" {
+  for places in all_orders(each(3, 5, 7)) {
+    chain = World.new(places.size, (a, b) => {
+      if (places[a] - places[b]).abs() == 1 { :matching } else { :conflicting }
     })
 
-    each_world.check_rules()
+    expect chain.groups().flat_map(wolf => wolf.map(sample => places[sample])).sorted()
+      == List.filled_by(places.size / 2 + 1, at => 2 * at)
   }
 }
 
