@@ -31,8 +31,8 @@
 - In both registers, a sample with fewer than six markers starts no wolf. One with six or more that
   matches nothing is a wolf of its own, even if nothing conflicts with it, so counts can run high.
 - Among equally complete samples, the one whose name sorts first is placed first.
-- Some rings and chains of matches have no grouping that places everything. A sample also stays
-  unresolved if placing it would leave any sample fitting two wolves.
+- If placing a sample would leave others fitting two wolves, it's tangled. Those others give way to
+  it, however complete they are, if that leaves fewer samples tangled. If not, it stays unresolved.
 - A wolf keeps its label while it gains or loses samples. In a merge the oldest label stays. In a
   split the label is retired, and each part gets a new one or that of the wolf it joins.
 - A wolf is replaced by those that hold its samples, or if none does, by those that its samples fit.

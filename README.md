@@ -49,7 +49,8 @@ as long.
 
 Two samples *conflict* if they differ at a marker that both have. Otherwise they *match* if they
 share six markers or more. A sample *fits* a wolf if it matches one of its samples and conflicts
-with none. The most complete samples are placed first.
+with none. The most complete samples are placed first. A sample is *tangled* if it can't be placed
+without some sample fitting two wolves. The register then looks for an order that tangles fewer.
 
 ## What's proved
 
@@ -88,6 +89,9 @@ say nothing of a run that stops with a panic, as it would if Python's answer had
 ## What's only tested
 
 - The Python code and its glue, including that a verdict depends on its two results alone.
+- That no sample is tangled without need. The proofs allow a wolf to go uncounted while the samples
+  that fit it are given to others. The tests rule that out for every set of five samples, and for
+  chains of up to seven. With more, the search sometimes misses the better grouping (NOTES.md).
 - That the order of arrival doesn't change the wolves. The proofs stop short of two things that it
   needs: that samples are ranked by completeness and then by name, and that the grouping ignores
   their numbers.

@@ -60,6 +60,18 @@ pub fn Evidence.matches(self) -> List<(Sample, Sample)> {
   })
 }
 
+// These samples, and all that a chain of matches leads to. Only those have a say in how these are
+// grouped, and even the furthest can, by changing which wolves the next one fits.
+pub fn linked_by(matches: [(Sample, Sample)], samples: [Sample]) -> Set<Sample> {
+  var linked = Set.of(samples), unused = copy matches
+  while unused.find_where(((a, b)) => linked.has(a) != linked.has(b)) is some(at) {
+    (a, b) = unused.swap_remove(at)
+    linked.extend([a, b])
+  }
+
+  linked
+}
+
 // A sample fits a wolf if it conflicts with none of its samples, and matches at least one.
 pub fn Evidence.fits(self, sample: Sample, group: [Sample]) -> Bool {
   claim result == rules.could_be(self, sample, group)

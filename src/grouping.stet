@@ -1,11 +1,86 @@
 // Groups samples into wolves. It starts afresh each time, so no match outlives its evidence.
-import ./evidence { Evidence, Group, Sample }
+import ./evidence { Evidence, Group, Sample, linked_by }
 import ./grouping_lemmas as lemmas
 import ./rules { are_sound, are_unambiguous, fits_two, hold_only, is_accounted_for, is_placed }
 
 // `ranked` lists the samples with the most complete first. Any that the result leaves out are
 // unresolved.
 pub fn group(evidence: Evidence, ranked: [Sample]) -> List<Group> {
+  claim are_sound(evidence, result) and are_unambiguous(evidence, result)
+  claim hold_only(result, ranked)
+  claim every sample in ranked { is_accounted_for(evidence, result, sample) }
+  claim terminates
+
+  groups = place_in_order(evidence, ranked)
+
+  // Only the samples that are linked to a tangled one are tried in other orders. So the search is
+  // small, and a tangle has no say in any other wolf.
+  var tried = Set<Sample>(), reordered = List<Sample>()
+  for sample in tangled_samples(evidence, groups, ranked) {
+    if tried.has(sample) { continue }
+    linked = linked_by(evidence.matches(), [sample])
+    tried.add_all(linked)
+    usual = ranked.filter(other => linked.has(other))
+    order = less_tangled_order(evidence, usual)
+    if order != usual { reordered.extend(order) }
+  }
+
+  if reordered.is_empty() { return groups }
+  place_in_order(evidence, put_first(reordered, ranked))
+}
+
+// The samples that were left out though they don't fit two wolves. Each may be a wolf that the head
+// count misses, because samples that fit it were given to others.
+fn tangled_samples(evidence: Evidence, groups: [Group], samples: [Sample]) -> List<Sample> {
+  samples.filter(sample => {
+    not groups.any(group => group.has(sample))
+      and not evidence.any_distinct(groups.filter(group => evidence.fits(sample, group)))
+  })
+}
+
+// Makes room for one tangled sample at a time, for as long as that leaves fewer of them. It can
+// miss an order that's two such steps away, and a ring may have none that places everything.
+fn less_tangled_order(evidence: Evidence, ranked: [Sample]) -> List<Sample> {
+  var order = copy ranked
+  loop {
+    decreases count_tangled(evidence, order)
+
+    groups = place_in_order(evidence, order)
+    tangled = tangled_samples(evidence, groups, order)
+    trials = tangled.map(sample => put_first(making_room(evidence, groups, order, sample), order))
+    better = trials.first_where(trial => count_tangled(evidence, trial) < tangled.size)
+    order = better else return order
+  }
+}
+
+fn count_tangled(evidence: Evidence, order: [Sample]) -> Size {
+  tangled_samples(evidence, place_in_order(evidence, order), order).size
+}
+
+// The samples that keep their wolves if this one is placed, and those that then fit two give way.
+fn making_room(
+  evidence: Evidence,
+  groups: [Group],
+  order: [Sample],
+  sample: Sample,
+) -> List<Sample> {
+  proved require are_sound(evidence, groups) and hold_only(groups, order)
+  proved require order.has(sample) and not is_placed(groups, sample)
+
+  var trial = copy groups
+  _ = place(evidence, edit trial, sample)
+  torn = torn_samples(evidence, trial, order)
+  trial.flat_map(group => group).filter(member => not torn.has(member))
+}
+
+fn put_first(first: [Sample], samples: [Sample]) -> List<Sample> {
+  claim every sample: Sample { result.has(sample) == samples.has(sample) }
+
+  samples.sorted_by(sample => first.find(sample) else first.size)
+}
+
+// Any order gives wolves that keep the rules, but some orders leave more samples tangled.
+fn place_in_order(evidence: Evidence, ranked: [Sample]) -> List<Group> {
   claim are_sound(evidence, result) and are_unambiguous(evidence, result)
   claim hold_only(result, ranked)
   claim every sample in ranked { is_accounted_for(evidence, result, sample) }

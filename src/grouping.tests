@@ -201,3 +201,23 @@ test "the samples' numbers have no say" (verdicts: [Verdict; 144], seed: u64) {
   rng.shuffle(edit numbers)
   expect each_world.groups_when_numbered(numbers[..12]) == each_world.groups()
 }
+
+// A retired label names only the notices that are linked to it, so no others may have a say.
+test "samples that no chain of matches links have no say in each other's wolves" (seed: u64) {
+  var rng = random.new(seed)
+  for _ in 0..20 {
+    // The even samples and the odd ones are two worlds, and no match crosses between them.
+    both = World.new(16, (a, b) => {
+      if a % 2 != b % 2 { :unclear } else { Verdict.all[rng.below(3)] }
+    })
+
+    apart = [0, 1].flat_map(side => {
+      World
+        .new(8, (a, b) => both.verdicts[2 * a + side][2 * b + side])
+        .groups()
+        .map(wolf => wolf.map(sample => Sample(2 * sample + side)))
+    })
+
+    expect both.groups() == apart.sorted()
+  }
+}

@@ -1,5 +1,5 @@
 // The new register. It asks the Python comparison about each result, and regroups after each day.
-import ./evidence { Evidence, Group, Sample }
+import ./evidence { Evidence, Group, Sample, linked_by }
 import ./grouping
 import ./ledger { Change, Ledger, Standing }
 import ./legacy { Animal, Legacy }
@@ -94,17 +94,6 @@ fn Register.receive(edit self, day: [Notice]) {
     involved = linked_by(matches, retirement.wolf.samples)
     @causes[retirement.wolf.label] = changes.filter(change => involved.has(change.sample))
   }
-}
-
-// These samples, and all that a chain of matches leads to. Only those have a say in how these are
-// grouped, and even the furthest can, by changing which wolves the next one fits.
-fn linked_by(matches: [(Sample, Sample)], samples: [Sample]) -> Set<Sample> {
-  var linked = Set.of(samples)
-  while matches.first_where(((a, b)) => linked.has(a) != linked.has(b)) is some((a, b)) {
-    linked.extend([a, b])
-  }
-
-  linked
 }
 
 pub fn Register.causes_of(self, retirement: Retirement) -> [Change] {
