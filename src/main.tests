@@ -122,6 +122,20 @@ test "an invented winter gives the same wolves when it's read from a file" with 
   })
 }
 
+test "a correction replaces a result, whichever way its Å was typed" with scenarios {
+  with_tool(() => {
+    write_file(
+      "names.csv",
+      """
+        date,sample,result
+        2026-11-02,\u{c5}1,1/2 1/2 1/2 1/2 1/2 1/2
+        2026-11-03,A\u{30a}1,1/2 1/2 1/2 1/2 1/2 3/3
+        """,
+    )
+    expect run_command("list --file names.csv").stdout.starts_with("1 wolf\n  W1  \u{c5}1\n")
+  })
+}
+
 test "each failure has its message and exit code" with scenarios {
   with_tool(() => {
     expect_error("list --file bad.csv", 1, "bad.csv: line 2: expected a date such as 2026-11-02")
