@@ -46,3 +46,34 @@ test "a damaged file is refused, or else reads back" (position: u16, new_byte: u
   notices = parse(bytes.utf8_lossy()) catch _ { return }
   expect parse(format(notices)) == notices
 }
+
+// A letter that a person sees, and two ways to type it.
+table Letter | usual: Str | other: Str {
+  a          | "A"        | "A"
+  small_a    | "a"        | "a"
+  a_ring     | "\u{c5}"   | "A\u{30a}"
+  o_umlaut   | "\u{f6}"   | "o\u{308}"
+  o_slash    | "\u{f8}"   | "\u{f8}"
+  sami_c     | "\u{10d}"  | "c\u{30c}"
+}
+
+table Invisible    | typed: Str {
+  nothing          | ""
+  soft_hyphen      | "\u{ad}"
+  zero_width_space | "\u{200b}"
+  word_joiner      | "\u{2060}"
+  byte_order_mark  | "\u{feff}"
+}
+
+data Keystroke { letter: Letter, is_usual: Bool, then: Invisible }
+
+test "a name is read as it looks, however it was typed" (first: Keystroke, rest: List<Keystroke>) {
+  var typed = "", seen = ""
+  for key in [first] + rest {
+    typed.add(if key.is_usual { key.letter.usual } else { key.letter.other })
+    typed.add(key.then.typed)
+    seen.add(key.letter.usual)
+  }
+
+  expect parse(heading + "2026-11-02,{typed},1/2").map(notice => notice.sample) == [seen]
+}
