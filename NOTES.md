@@ -26,6 +26,8 @@
 ## Other rules
 - The new register takes a day's notices together, so a result that's replaced on the same day never
   moves a label. Rows may come in any order of dates, and within a day the later row wins.
+- Two names are the same sample if they differ only in how an accented letter was typed, or in
+  invisible characters. Capitals count, so S1 and s1 are two samples.
 - Withdrawing a sample that has no standing result is a mistake in the file. A withdrawn sample may
   be reported again.
 - In both registers, a sample with fewer than six markers starts no wolf. One with six or more that

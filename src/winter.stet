@@ -54,11 +54,8 @@ fn parse_notice(cells: [Text], line: Int) -> Notice {
   date = time.Date.read(cells[0].trim())
     else fail InvalidLine { line, problem: "expected a date such as 2026-11-02" }
 
-  // Reports list samples with spaces between them.
-  sample = unicode.trim(cells[1])
-  if sample.is_empty() or sample.char_list().any(c => c.is_space() or c.is_unsafe_to_print()) {
-    fail InvalidLine { line, problem: "a sample's name has to be one word" }
-  }
+  sample = parse_name(cells[1])
+    else fail InvalidLine { line, problem: "a sample's name has to be one word" }
 
   if cells[2].trim() == "withdrawn" { return Notice { date, sample, news: :withdrawn } }
   read = markers.parse(cells[2]) catch e {
@@ -70,6 +67,17 @@ fn parse_notice(cells: [Text], line: Int) -> Notice {
   }
 
   Notice { date, sample, news: :reported(read) }
+}
+
+// Both registers tell samples apart by their names' bytes, so each name gets just one spelling.
+fn parse_name(cell: Str) -> Text? {
+  typed = unicode.trim(cell).char_list()
+
+  // Reports list samples with spaces between them.
+  if typed.any(c => c.is_space() or c.is_unsafe_to_print()) { return none }
+  visible = typed.filter(c => not unicode.is_default_ignorable(c))
+  if visible.is_empty() { return none }
+  unicode.nfc(visible.map(c => "{c}").join(""))
 }
 
 // Markers are compared by position, so a list with one left out would be compared wrongly.

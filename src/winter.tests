@@ -24,6 +24,7 @@ test "a bad row is refused with its line" {
   expect complaint("2026-02-30,a,1/2") == "line 2: expected a date such as 2026-11-02"
   expect complaint("2026-11-02,a b,1/2") == "line 2: a sample's name has to be one word"
   expect complaint("2026-11-02,,1/2") == "line 2: a sample's name has to be one word"
+  expect complaint("2026-11-02,\u{200b},1/2") == "line 2: a sample's name has to be one word"
   expect complaint("2026-11-02,a,") == "line 2: expected markers, or withdrawn"
   expect complaint("2026-11-02,a,12")
     == "line 2: expected a marker such as 120/124 or -, but found 12"
