@@ -54,6 +54,19 @@ test "a trail tells of each label on the way" {
     """
 }
 
+test "a trail goes on through a wolf that took over a sample later" {
+  register = Register.after(notices("a:1111111 a a:1111111 b:111111- b:1111112"))
+  expect trail(register, 1) == """
+    2026-11-02  W1 was left with no samples when a was withdrawn
+    later       W2 took over a sample from a wolf above
+    2026-11-05  W2 split into W3 and W4 when b was revised
+    W1 leads to W3 and W4.
+      W3  a
+      W4  b
+
+    """
+}
+
 test "a trail and the listing give each retired label's wolves" (seed: u64) {
   register = Register.after(tangled_winter(seed))
   listed = lines_under(listing(register), "retired label")
