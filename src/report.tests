@@ -1,3 +1,4 @@
+import ./evidence { Group }
 import ./helpers { day, final_results, notices, tangled_winter }
 import ./legacy { Animal }
 import ./winter { Notice }
@@ -81,6 +82,41 @@ test "a trail and the listing give each retired label's wolves" (seed: u64) {
     [words] = listed.filter(each => each[0] == label) else panic("{label} is listed once")
     told = words[1..].filter(word => word.starts_with("W")).map(word => Text(word.trim_suffix(",")))
     expect told.sorted() == heirs.sorted()
+  }
+}
+
+fn labels_in(text: Str) -> List<Label> {
+  text.words().filter_map(word => roster.parse_label(word.trim_chars(ascii_set(",."))))
+}
+
+test "following a trail line by line ends at just the wolves that its label leads to" (seed: u64) {
+  set_time_limit(120s)
+  var register = Register.new(), has_held = Set<(Label, Int)>()
+  for today in tangled_winter(seed).chunks_by(notice => notice.date) {
+    register.receive_days(today)
+    for wolf in register.roster.wolves {
+      has_held.extend(wolf.samples.map(sample => (wolf.label, Int(sample))))
+    }
+  }
+
+  last_samples = Map.of(register.roster.retirements, each => (each.wolf.label, each.wolf.samples))
+  for label in last_samples.keys() {
+    var reached = Set.of([label]), left_behind = Group()
+    story = trail(register, label) else panic("a retired label was issued")
+    for line in story.lines().filter(each => not each.starts_with(" ")) {
+      named = labels_in(line)
+      if line.contains(" leads to ") {
+        expect reached == Set.of(named[1..])
+      } else if line.contains(" took over ") {
+        expect left_behind.any(sample => has_held.has((named[0], sample)))
+        reached.add(named[0])
+      } else {
+        expect reached.has(named[0])
+        reached.swap_remove(named[0])
+        reached.extend(named[1..])
+        left_behind.extend(last_samples[named[0]])
+      }
+    }
   }
 }
 
