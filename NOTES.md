@@ -39,7 +39,7 @@
   split the label is retired, and each part gets a new one or that of the wolf it joins.
 - A wolf is replaced by those that hold its samples, or if none does, by those that its samples fit.
 - A retired label also leads to any wolf that later holds one of its last samples, even if other
-  wolves replaced it first.
+  wolves replaced it first. `trace` says that such a wolf "took over a sample", and gives no date.
 - A retired label names each of that day's notices whose sample was linked to the wolf by a chain of
   matches, before that day or after it. Some of them may have made no difference.
 - Any later result for a sample is called a revision, even after a withdrawal.

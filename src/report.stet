@@ -124,16 +124,23 @@ pub fn trail(register: Register, label: Label) -> Text? {
     return section("{format_label(label)} is in use.", rows)
   }
 
-  // An heir is retired after the label that it replaced, so one pass finds the whole story.
-  var followed = Set.of([label]), story = ""
+  // An heir is retired after the label that it replaced, so the story can be told in one pass.
+  var mentioned = Set.of([label]), story = ""
   for retirement in register.roster.retirements {
-    if not followed.has(retirement.wolf.label) { continue }
-    followed.extend(retirement.heirs)
-    story.add(retirement_line(register, retirement))
+    if not retirement.wolf.known_as.has(label) { continue }
+    story.add(takeover_line(mentioned, retirement.wolf) + retirement_line(register, retirement))
+    mentioned.extend(retirement.heirs)
   }
 
   if story.is_empty() { return none }
+  for wolf in wolves.sorted_by(each => each.label) { story.add(takeover_line(mentioned, wolf)) }
   story + section("{format_label(label)} {destination(register, label)}.", rows)
+}
+
+// A label only reaches a wolf that's nobody's heir if that wolf later held a retired one's sample.
+fn takeover_line(mentioned: Set<Label>, wolf: Wolf) -> Text {
+  if mentioned.has(wolf.label) { return "" }
+  "later       {format_label(wolf.label)} took over a sample from a wolf above\n"
 }
 
 fn retirement_line(register: Register, retirement: Retirement) -> Text {
