@@ -136,6 +136,12 @@ test "a correction replaces a result, whichever way its Å was typed" with scena
   })
 }
 
+test "more packs than could be counted are a wrong command line" with scenarios {
+  with_tool(() => {
+    expect run_command("--packs 100000000000000000").exit_code == 2
+  })
+}
+
 test "each failure has its message and exit code" with scenarios {
   with_tool(() => {
     expect_error("list --file bad.csv", 1, "bad.csv: line 2: expected a date such as 2026-11-02")
