@@ -21,7 +21,7 @@ data Options {
   where file is none or (seed is none and packs is none),
     "--seed and --packs don't apply to a --file"
 
-type Packs = Int where it >= 1
+type Packs = Int where 1 <= it <= 1 << 56  // It has to fit in a Size.
 
 type Command =
   | compare             // compare the two registers' head counts (the default)
