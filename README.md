@@ -40,6 +40,10 @@ each as two allele lengths, or `-` if it couldn't be read. It replaces the sampl
     2026-11-02,bog,120/124 98/98 141/145 202/206 88/92 160/160 - -
     2027-01-04,bog,withdrawn
 
+**Date each notice by the day that it arrived.** Nothing is saved between runs, so labels only last
+from run to run if new rows have later dates than those that have been run. Otherwise W2 may be
+another wolf in the next run, with no warning.
+
 The exit code is 1 for a mistake in the file or a label that was never issued, 2 for a wrong command
 line or a file that can't be read, and 3 if output was lost. A winter of Scandinavia's size
 (`--packs 70`, with 2,700 samples) takes about 25 seconds. Twice the samples take about four times
