@@ -91,3 +91,9 @@ pub fn Ledger.standing(self) -> List<Standing> {
 
   standing
 }
+
+// The standing results, with the most complete first. Ties go by name and not by number, so that
+// the order of arrival has no say.
+pub fn Ledger.ranked(self) -> List<Standing> {
+  @standing().sorted_by(each => (-markers.count_read(each.markers), @name(each.sample)))
+}

@@ -54,6 +54,13 @@ fn plain_verdict(first: Reading, second: Reading) -> Verdict {
   if shared >= 6 { :matching } else { :unclear }
 }
 
+// Python doesn't say where two results differ, so that's worked out in Stet.
+test "two results conflict just when they differ at some marker" (first: Reading, second: Reading) {
+  (ours, theirs) = (completed(first), completed(second))
+  expect Legacy.compare([ours], [theirs])[0].is_empty()
+    == markers.numbers(ours).any(number => markers.differ_at(ours, theirs, number))
+}
+
 // The register asks about a pair either way round, and among whatever else has changed that day.
 test "a verdict depends on its two results alone" (fresh: List<Reading>, others: List<Reading>) {
   rows = Legacy.compare(fresh.map(each => completed(each)), others.map(each => completed(each)))

@@ -37,6 +37,22 @@ pub fn format(markers: Markers) -> Text {
 
 pub fn count_read(markers: Markers) -> Int { markers.count(marker => marker is not none) }
 
+// Markers are numbered from 1.
+pub fn numbers(markers: Markers) -> List<Int> { List.filled_by(markers.size, at => at + 1) }
+
+fn with_number(markers: Markers, number: Int) -> Marker? {
+  if 1 <= number <= markers.size { markers[number - 1] } else { none }
+}
+
+pub fn is_read(markers: Markers, number: Int) -> Bool { with_number(markers, number) is not none }
+
+// Both results have this marker, and its alleles differ whichever way round they're taken.
+pub fn differ_at(first: Markers, second: Markers, number: Int) -> Bool {
+  ours = with_number(first, number) else return false
+  theirs = with_number(second, number) else return false
+  ours != theirs and ours != Marker { first: theirs.second, second: theirs.first }
+}
+
 expect parse("120/124  -") == [Marker { first: 120, second: 124 }, none]
 expect count_read(parse("1/2 - 3/3")) == 2
 

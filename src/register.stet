@@ -100,15 +100,11 @@ pub fn Register.causes_of(self, retirement: Retirement) -> [Change] {
   @causes.get(retirement.wolf.label) else panic("causes are kept as each label is retired")
 }
 
-// The standing samples that have enough markers, with the most complete first. Ties go by name and
-// not by number, so that the order of arrival has no say.
+// The standing samples that have enough markers, with the most complete first.
 fn rank(ledger: Ledger, evidence: Evidence) -> List<Sample> {
   claim every sample: Sample { result.has(sample) == is_usable(ledger, evidence, sample) }
 
-  ledger.standing()
-    .filter(each => has_enough_markers(evidence, each.sample))
-    .sorted_by(each => (-markers.count_read(each.markers), ledger.name(each.sample)))
-    .map(each => each.sample)
+  ledger.ranked().filter(each => has_enough_markers(evidence, each.sample)).map(each => each.sample)
 }
 
 // The comparison decides how many markers are enough: with fewer, a sample can't match itself.
