@@ -26,6 +26,7 @@ type Packs = Int where 1 <= it <= 1 << 56  // It has to fit in a Size.
 type Command =
   | compare             // compare the two registers' head counts (the default)
   | list                // list the wolves, the unresolved samples and the retired labels
+  | doubts              // say how sure the count is, and what the lab should run again
   | trace(label: Text)  // show what became of a label, such as W12
   | notices             // print the winter's lab notices as CSV
 
@@ -59,6 +60,7 @@ fn run(options: Options) {
   output = match options.command else :compare {
     :compare => introduction + report.comparison(season.replay(notices))
     :list => report.listing(Register.after(notices))
+    :doubts => report.doubts(Register.after(notices))
     :trace(label) => trace_label(notices, label)
     :notices => winter.format(notices)
   }

@@ -146,6 +146,8 @@ test "each failure has its message and exit code" with scenarios {
   with_tool(() => {
     expect_error("list --file bad.csv", 1, "bad.csv: line 2: expected a date such as 2026-11-02")
     expect_error("list --file gone.csv", 2, "\"gone.csv\": no such file or folder")
+    expect_error("doubts --file bad.csv", 1, "bad.csv: line 2: expected a date such as 2026-11-02")
+    expect_error("doubts --file gone.csv", 2, "\"gone.csv\": no such file or folder")
     expect_error("trace W99 --file small.csv", 1, "no wolf has had the label W99")
     expect_error("trace U1 --file small.csv", 2, "expected a label such as W12, but found U1")
   })

@@ -1,5 +1,6 @@
 // Puts the registers' answers into words.
 import unicode
+import ./doubts { Doubtful, assess }
 import ./invent { Invented }
 import ./matchup { Match }
 import ./register { Reason, Register }
@@ -114,6 +115,39 @@ pub fn listing(register: Register) -> Text {
       retired.map(label => row(format_label(label), destination(register, label))),
     ),
   ].join("\n")
+}
+
+// The range of head counts that the doubts allow, and the wolves behind it.
+pub fn doubts(register: Register) -> Text {
+  found = assess(register)
+  range = if found.fewest() == found.most() {
+    "The count isn't in doubt."
+  } else {
+    "The doubts allow {found.fewest().with_commas()} to {found.most().with_commas()}."
+  }
+
+  [
+    "The register counts {register.roster.wolves.size.with_noun("wolf", "wolves")}. {range}\n",
+    section(
+      found.doubtful.size.with_noun("doubtful wolf", "doubtful wolves"),
+      found.doubtful.sorted_by(each => each.wolf.label).map(each => doubtful_row(each)),
+    ),
+  ].join("\n")
+}
+
+fn doubtful_row(doubtful: Doubtful) -> List<Text> {
+  choices = doubtful.may_be.sorted_by(firm => firm.label).map(firm => {
+    differences = doubtful.wolf.differences(firm)
+    detail = if differences.is_empty() { "no difference" } else { marker_numbers(differences) }
+    "{format_label(firm.label)} ({detail})"
+  })
+
+  row(format_label(doubtful.wolf.label), "may be {choices.join(" or ")}")
+}
+
+fn marker_numbers(numbers: [Int]) -> Text {
+  noun = if numbers.size == 1 { "marker" } else { "markers" }
+  "{noun} {numbers.map(number => "{number}").join(" ")}"
 }
 
 // What became of a label, or none if it was never issued.

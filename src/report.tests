@@ -163,3 +163,28 @@ test "the report says where each register has each sample of an animal that diff
     }
   }
 }
+
+fn doubted(words: Str) -> Text { doubts(Register.after(notices(words))) }
+
+test "an empty winter's count isn't in doubt" {
+  expect doubted("").starts_with("The register counts 0 wolves. The count isn't in doubt.\n")
+}
+
+test "a doubtful wolf is listed with each firm wolf that it may be, by label" {
+  expect doubted("d:1111112 c:1111121 b:1111211 b2:1111211 a:1111111").starts_with("""
+    The register counts 4 wolves. The doubts allow 3 to 4.
+
+    1 doubtful wolf
+      W4  may be W1 (marker 7) or W2 (marker 6) or W3 (marker 5)
+
+    """)
+}
+
+test "doubtful wolves go by the number in their labels" {
+  others = "c:3333333 d:4444444 e:5555555 f:6666666 g:7777777 h:8888888 i:9999999"
+  expect doubted("a:1111111 z:1111112 {others} b:1111113").contains("""
+    2 doubtful wolves
+      W2   may be W1 (marker 7)
+      W10  may be W1 (marker 7)
+    """)
+}
