@@ -1,6 +1,6 @@
 // Puts the registers' answers into words.
 import unicode
-import ./doubts { Doubtful, assess }
+import ./doubts { Doubtful, Stray, assess }
 import ./invent { Invented }
 import ./matchup { Match }
 import ./register { Reason, Register }
@@ -117,7 +117,7 @@ pub fn listing(register: Register) -> Text {
   ].join("\n")
 }
 
-// The range of head counts that the doubts allow, and the wolves behind it.
+// The range of head counts that the doubts allow, and the wolves and samples behind it.
 pub fn doubts(register: Register) -> Text {
   found = assess(register)
   range = if found.fewest() == found.most() {
@@ -132,6 +132,10 @@ pub fn doubts(register: Register) -> Text {
       found.doubtful.size.with_noun("doubtful wolf", "doubtful wolves"),
       found.doubtful.sorted_by(each => each.wolf.label).map(each => doubtful_row(each)),
     ),
+    section(
+      found.strays.size.with_noun("stray sample"),
+      found.strays.map(stray => stray_row(register, stray)).sorted(),
+    ),
   ].join("\n")
 }
 
@@ -143,6 +147,16 @@ fn doubtful_row(doubtful: Doubtful) -> List<Text> {
   })
 
   row(format_label(doubtful.wolf.label), "may be {choices.join(" or ")}")
+}
+
+fn stray_row(register: Register, stray: Stray) -> List<Text> {
+  guess = if stray.same_as is some(extra) {
+    "the same as {register.name(extra)}"
+  } else {
+    "another wolf"
+  }
+
+  row(register.name(stray.sample), "may be {guess}")
 }
 
 fn marker_numbers(numbers: [Int]) -> Text {

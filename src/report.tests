@@ -188,3 +188,30 @@ test "doubtful wolves go by the number in their labels" {
       W10  may be W1 (marker 7)
     """)
 }
+
+test "a tangled sample can be a stray, so the range covers a ring's third animal" {
+  ring = "a:1111111--2- b:111111-1--2 c:1111112-1-- d:111111-2-1- e:111111--2-1"
+  expect doubted(ring).starts_with("""
+    The register counts 2 wolves. The doubts allow 2 to 3.
+
+    0 doubtful wolves
+
+    1 stray sample
+      d  may be another wolf
+
+    """)
+}
+
+test "with no wolves, every standing sample that has a marker is a stray" {
+  expect doubted("c:-3----- b:2------ a:1------ blank:------- gone:44----- gone").starts_with("""
+    The register counts 0 wolves. The doubts allow 0 to 2.
+
+    0 doubtful wolves
+
+    3 stray samples
+      a  may be another wolf
+      b  may be another wolf
+      c  may be the same as a
+
+    """)
+}
