@@ -160,3 +160,198 @@ test "a reader that goes away ends the tool with 141" with scenarios {
     expect process.wait_for_exit(1m) == 141
   })
 }
+
+fn doubts_of(rows: Str) -> CommandResult {
+  write_file("winter.csv", "date,sample,result\n{rows}\n")
+  run_command("doubts --file winter.csv")
+}
+
+fn expect_doubts(rows: Str, lines: Str) {
+  with_tool(() => {
+    expect doubts_of(rows) == CommandResult { stdout: "{lines}\n" }
+  })
+}
+
+test "doubts asks for the one reading in each wolf that tells two apart" with scenarios {
+  with_tool(
+    () => expect_output(
+      "doubts --file small.csv",
+      """
+        The register counts 4 wolves. The doubts allow 3 to 4.
+
+        1 doubtful wolf
+          W5  may be W4 (marker 7)
+
+        0 stray samples
+
+        3 samples to run again
+          bog    markers 7 8
+          lake   marker 7
+          ridge  marker 7
+        """,
+    )
+  )
+}
+
+test "doubts asks for what a doubtful wolf lacks, if it doesn't differ from a firm one"
+    with scenarios {
+  expect_doubts(
+    """
+      2026-11-01,bog,100/100 120/120 140/140 160/160 180/180 200/200 - - -
+      2026-11-02,ridge,- - 140/140 160/160 180/180 200/200 220/220 240/240 260/260
+      2026-11-03,lake,- - - 160/160 180/180 200/200 220/220 240/240 260/260
+      2026-11-04,road,100/104 120/124 140/144 160/164 180/184 200/204 220/224 240/244 260/264
+      """,
+    """
+      The register counts 3 wolves. The doubts allow 2 to 3.
+
+      1 doubtful wolf
+        W1  may be W2 (no difference)
+
+      0 stray samples
+
+      1 sample to run again
+        bog  markers 7 8 9
+      """,
+  )
+}
+
+test "doubts doesn't ask for a reading that another sample bears out" with scenarios {
+  expect_doubts(
+    """
+      2026-11-01,a1,100/100 120/120 140/140 160/160 180/180 200/200 220/220 240/240
+      2026-11-02,a2,100/100 120/120 140/140 160/160 180/180 200/200 220/220 240/240
+      2026-11-03,b1,100/100 120/120 140/140 160/160 180/180 200/200 220/220 240/244
+      2026-11-04,b2,100/100 120/120 140/140 160/160 180/180 200/200 220/220 240/244
+      2026-11-05,odd,100/100 120/120 140/144 160/160 180/180 200/200 220/220 240/240
+      2026-11-06,c1,100/108 120/128 140/148 160/168 180/188 200/208 220/228 240/248
+      2026-11-07,c2,100/108 120/128 140/148 160/168 180/188 200/208 220/228 -
+      2026-11-08,c3,100/108 120/128 140/148 160/168 180/188 200/208 220/228 -
+      2026-11-09,d1,- 120/128 140/148 160/168 180/188 200/208 220/228 240/252
+      2026-11-10,d2,100/108 - 140/148 160/168 180/188 200/208 220/228 240/252
+      """,
+    """
+      The register counts 5 wolves. The doubts allow 3 to 5.
+
+      2 doubtful wolves
+        W3  may be W1 (marker 3)
+        W4  may be W5 (marker 8)
+
+      0 stray samples
+
+      4 samples to run again
+        c1   marker 8
+        c2   marker 8
+        c3   marker 8
+        odd  marker 3
+      """,
+  )
+}
+
+test "doubts lists a sample once, and takes its alleles in either order" with scenarios {
+  expect_doubts(
+    """
+      2026-11-01,mid,100/100 120/120 140/140 160/160 180/180 200/200 220/220 244/240
+      2026-11-02,east,100/100 120/120 140/140 160/160 180/180 200/200 220/224 240/244
+      2026-11-03,west,100/100 120/120 140/140 160/160 180/180 200/200 220/220 240/240
+      2026-11-04,west2,100/100 120/120 140/140 160/160 180/180 200/200 220/220 240/240
+      """,
+    """
+      The register counts 3 wolves. The doubts allow 2 to 3.
+
+      1 doubtful wolf
+        W1  may be W2 (marker 7) or W3 (marker 8)
+
+      0 stray samples
+
+      2 samples to run again
+        east  marker 7
+        mid   markers 7 8
+      """,
+  )
+}
+
+test "doubts lists the strays, and counts those that may be another wolf" with scenarios {
+  expect_doubts(
+    """
+      2026-11-01,den,100/100 120/120 140/140 160/160 180/180 200/200 220/220 240/240
+      2026-11-02,x,100/104 120/124 - - - - - -
+      2026-11-03,y,100/104 120/124 140/144 - - - - -
+      2026-11-04,z,100/104 120/128 - - - - - -
+      2026-11-05,v,100/104 - - - - - - -
+      2026-11-06,near,100/100 120/120 140/140 - - - - -
+      2026-11-07,blank,- - - - - - - -
+      """,
+    """
+      The register counts 1 wolf. The doubts allow 1 to 3.
+
+      0 doubtful wolves
+
+      4 stray samples
+        v  may be the same as y
+        x  may be the same as y
+        y  may be another wolf
+        z  may be another wolf
+
+      4 samples to run again
+        v  markers 2 3 4 5 6 7 8
+        x  markers 3 4 5 6 7 8
+        y  markers 4 5 6 7 8
+        z  markers 3 4 5 6 7 8
+      """,
+  )
+}
+
+test "doubts forgets a result that was corrected or withdrawn" with scenarios {
+  expect_doubts(
+    """
+      2026-11-01,a,100/100 120/120 140/140 160/160 180/180 200/200 220/220 240/240
+      2026-11-02,b,100/100 120/120 140/140 160/160 180/180 200/200 220/220 240/244
+      2026-11-03,c,100/104 120/124 - - - - - -
+      2026-11-04,b,100/100 120/120 140/140 160/160 180/180 200/200 220/220 240/240
+      2026-11-05,c,withdrawn
+      """,
+    """
+      The register counts 1 wolf. The count isn't in doubt.
+
+      0 doubtful wolves
+
+      0 stray samples
+
+      0 samples to run again
+      """,
+  )
+}
+
+test "doubts asks for the markers that would place a sample that fits several wolves"
+    with scenarios {
+  expect_doubts(
+    """
+      2026-11-01,p,100/100 120/120 140/140 160/160 180/180 200/200 220/220 240/240 260/260 280/280
+      2026-11-02,q,100/100 120/120 140/140 160/160 180/180 200/200 220/224 240/244 260/260 280/280
+      2026-11-03,r,100/100 120/120 140/140 160/160 180/180 200/200 220/220 240/240 260/264 280/284
+      2026-11-04,fen,100/100 120/120 140/140 160/160 180/180 200/200 - - - -
+      2026-11-05,moor,100/100 120/120 140/140 160/160 180/180 200/200 220/220 240/240 - -
+      """,
+    """
+      The register counts 3 wolves. The count isn't in doubt.
+
+      0 doubtful wolves
+
+      0 stray samples
+
+      2 samples to run again
+        fen   markers 7 8 9 10
+        moor  markers 9 10
+      """,
+  )
+}
+
+test "doubts refuses the withdrawal of a sample that has no result" with scenarios {
+  with_tool(() => {
+    expect doubts_of("2026-11-02,bog,withdrawn") == CommandResult {
+      exit_code: 1,
+      stderr: "wolves: winter.csv: line 2: bog has no result to withdraw\n",
+    }
+  })
+}

@@ -32,15 +32,27 @@ pub fn Profile.readings(self, number: Int) -> List<Standing> {
   @results.filter(each => markers.is_read(each.markers, number))
 }
 
-fn Profile.count_read(self) -> Int { @numbers().count(number => not @readings(number).is_empty()) }
+fn Profile.has(self, number: Int) -> Bool {
+  @results.any(each => markers.is_read(each.markers, number))
+}
+
+fn Profile.count_read(self) -> Int { @numbers().count(number => @has(number)) }
+
+fn Profile.differs_at(self, other: Profile, number: Int) -> Bool {
+  @results.any(ours => {
+    other.results.any(theirs => markers.differ_at(ours.markers, theirs.markers, number))
+  })
+}
+
+// Two of these profiles differ at this marker. If so, one differs from the first that has it.
+pub fn any_differ_at(profiles: [Profile], number: Int) -> Bool {
+  first = profiles.first_where(profile => profile.has(number)) else return false
+  profiles.any(other => first.differs_at(other, number))
+}
 
 // The numbers of the markers at which the two profiles differ.
 pub fn Profile.differences(self, other: Profile) -> List<Int> {
-  @numbers().filter(number => {
-    @results.any(ours => {
-      other.results.any(theirs => markers.differ_at(ours.markers, theirs.markers, number))
-    })
-  })
+  @numbers().filter(number => @differs_at(other, number))
 }
 
 // No one wrong reading could be all that tells these two wolves apart.

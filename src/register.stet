@@ -141,7 +141,7 @@ pub fn Register.unresolved(self) -> List<Unresolved> {
     .sorted_by(each => each.name[..])
 }
 
-fn Register.placed(self) -> Set<Sample> {
+pub fn Register.placed(self) -> Set<Sample> {
   claim every sample: Sample {
     result.has(sample) == any wolf in @roster.wolves { wolf.samples.has(sample) }
   }
@@ -151,7 +151,8 @@ fn Register.placed(self) -> Set<Sample> {
   placed
 }
 
-fn Register.reason(self, sample: Sample) -> Reason {
+// Why a standing sample that's in no wolf was left out.
+pub fn Register.reason(self, sample: Sample) -> Reason {
   if not has_enough_markers(@evidence, sample) { return :too_few_markers }
   fitted = @roster.wolves.filter(wolf => @evidence.fits(sample, wolf.samples))
   if @evidence.any_distinct(fitted.map(wolf => wolf.samples)) {

@@ -117,7 +117,8 @@ pub fn listing(register: Register) -> Text {
   ].join("\n")
 }
 
-// The range of head counts that the doubts allow, and the wolves and samples behind it.
+// The range of head counts that the doubts allow, the doubts themselves, and what would settle
+// them.
 pub fn doubts(register: Register) -> Text {
   found = assess(register)
   range = if found.fewest() == found.most() {
@@ -135,6 +136,12 @@ pub fn doubts(register: Register) -> Text {
     section(
       found.strays.size.with_noun("stray sample"),
       found.strays.map(stray => stray_row(register, stray)).sorted(),
+    ),
+    section(
+      "{found.reruns.size.with_noun("sample")} to run again",
+      found.reruns
+        .map(each => row(register.name(each.sample), marker_numbers(each.numbers)))
+        .sorted(),
     ),
   ].join("\n")
 }
