@@ -56,7 +56,12 @@ pub fn are_matching(first: Markers, second: Markers) -> Bool {
 // A far harder winter than an invented one, with 120 notices about 40 samples of 12 markers. Each
 // of three packs has four wolves that differ at a marker or two, so matches form chains and rings.
 // The lab keeps changing its mind, several times a day, and withdrawn samples come back.
-pub fn tangled_winter(seed: u64) -> List<Notice> {
+pub fn tangled_winter(seed: u64) -> List<Notice> { busy_winter(seed, partial_reading) }
+
+// The same, but the wolves are near twins, and many samples are poor or have a marker misread.
+pub fn doubtful_winter(seed: u64) -> List<Notice> { busy_winter(seed, poor_reading) }
+
+fn busy_winter(seed: u64, reading: fn(edit Rng) -> Markers) -> List<Notice> {
   var rng = random.new(seed), all = List<Notice>(), standing = Set<Text>(), days = 0
   for _ in 0..120 {
     if rng.chance(0.4) { days += 1 }
@@ -66,7 +71,7 @@ pub fn tangled_winter(seed: u64) -> List<Notice> {
       all.push(Notice { date: day(days), sample, news: :withdrawn })
     } else {
       standing.add(sample)
-      all.push(Notice { date: day(days), sample, news: :reported(partial_reading(edit rng)) })
+      all.push(Notice { date: day(days), sample, news: :reported(reading(edit rng)) })
     }
   }
 
@@ -78,6 +83,17 @@ fn partial_reading(edit rng: Rng) -> Markers {
   wolf = rng.below(4)
   digits = List.filled_by(12, at => {
     if rng.chance(0.3) { "-" } else if at == wolf { "9" } else { "{pack}" }
+  })
+
+  panel(digits.join(""))
+}
+
+fn poor_reading(edit rng: Rng) -> Markers {
+  pack = rng.between(1, 3)
+  wolf = rng.below(3)
+  loss = 0.8 * rng.float()
+  digits = List.filled_by(10, at => {
+    if rng.chance(loss) { "-" } else if at == wolf or rng.chance(0.03) { "9" } else { "{pack}" }
   })
 
   panel(digits.join(""))

@@ -1,5 +1,7 @@
+import random
+import ./doubts_model
 import ./evidence { Group }
-import ./helpers { day, final_results, notices, tangled_winter }
+import ./helpers { day, doubtful_winter, final_results, notices, tangled_winter }
 import ./legacy { Animal }
 import ./winter { Notice }
 
@@ -214,4 +216,65 @@ test "with no wolves, every standing sample that has a marker is a stray" {
       c  may be the same as a
 
     """)
+}
+
+test "the doubts are as a plain version has them, on every day of a hard winter" (seed: u64) {
+  set_time_limit(120s)
+  for all in [doubtful_winter(seed), tangled_winter(seed)] {
+    var register = Register.new(), done = 0
+    for today in all.chunks_by(notice => notice.date) {
+      register.receive_days(today)
+      done += today.size
+      expect doubts(register) == doubts_model.expected_report(register, all[..done])
+    }
+  }
+}
+
+test "the doubts of an invented winter are as a plain version has them" (seed: u64) {
+  set_time_limit(120s)
+  all = invent.winter(seed, 2).notices
+  register = Register.after(all)
+  expect doubts(register) == doubts_model.expected_report(register, all)
+}
+
+// Each line of the doubts, with each wolf called by its samples. Labels decide the order of the
+// lines and of a line's choices, so those are sorted.
+fn unlabeled_doubts(register: Register) -> List<List<Text>> {
+  names = Map.of(register.animals(), animal => (animal.label, animal.samples.join("+")))
+  doubts(register)
+    .lines()
+    .map(line => {
+      renamed = line.words().map(word => Text(names.get(word) else word)).join(" ")
+      (subject, choices) = renamed.cut_text(" may be ")
+      [Text(subject)] + (choices else "").split_text(" or ").map(choice => Text(choice)).sorted()
+    })
+    .sorted()
+}
+
+test "apart from the labels, only the results that stand decide the doubts" (seed: u64) {
+  set_time_limit(120s)
+  var rng = random.new(seed)
+  for all in [doubtful_winter(seed), tangled_winter(seed)] {
+    var standing = final_results(all)
+      .map((sample, read) => { Notice { date: day(0), sample, news: :reported(read) } })
+
+    rng.shuffle(edit standing)
+    for at in 0..standing.size { standing[at].date = day(at) }
+    expect unlabeled_doubts(Register.after(standing)) == unlabeled_doubts(Register.after(all))
+  }
+}
+
+test "every doubtful wolf gives the lab a sample, and a withdrawn one is never asked for" (
+  seed: u64,
+) {
+  set_time_limit(120s)
+  all = doubtful_winter(seed)
+  register = Register.after(all)
+  text = doubts(register)
+  asked = lines_under(text, "to run again").map(words => Text(words[0]))
+  expect asked.all(sample => final_results(all).has(sample))
+  for words in lines_under(text, "doubtful") {
+    wolves = register.animals().filter(animal => words.has(animal.label))
+    expect wolves.any(wolf => wolf.samples.any(sample => asked.has(sample)))
+  }
 }
