@@ -5,6 +5,7 @@ import os
 import re
 import subprocess
 from concurrent.futures import ThreadPoolExecutor
+from itertools import combinations
 
 
 def run(arguments):
@@ -27,7 +28,9 @@ with open("at_once.csv", "w") as file:
         print(f"2027-06-01,{sample},{' '.join(result)}", file=file)
 
 with ThreadPoolExecutor() as pool:
-    listing, comparison, at_once = pool.map(run, ["list --packs 70", "compare --packs 70", "list --file at_once.csv"])
+    listing, comparison, doubts, at_once = pool.map(
+        run, ["list --packs 70", "compare --packs 70", "doubts --packs 70", "list --file at_once.csv"]
+    )
 
 wolves, unresolved, retired = map(rows, listing.split("\n\n"))
 assert len(results) > 2500 and len(wolves) > 400 and len(retired) > 100
@@ -73,3 +76,28 @@ assert sorted(label for _, label, _ in history) == sorted(retired)
 for date, label, story in history:
     causes = re.findall(r"(S\d+) was (\w+)", story)
     assert causes and all((date, sample, kind == "withdrawn") in sent for sample, kind in causes), label
+
+
+def readings(wolf):
+    """What the wolf's samples have at each marker."""
+    return [[each for each in column if each != "-"] for column in zip(*(results[s] for s in wolves[wolf]))]
+
+
+def are_well_apart(first, second):
+    differing = [(a, b) for a, b in zip(profiles[first], profiles[second]) if a and b and a[0] != b[0]]
+    return len(differing) >= 2 or any(len(a) >= 2 and len(b) >= 2 for a, b in differing)
+
+
+# Firm wolves are well apart, and each of the others is listed with all the firm ones that it may be.
+summary, *sections = doubts.split("\n\n")
+doubtful, strays, reruns = map(rows, sections)
+profiles = {wolf: readings(wolf) for wolf in wolves}
+firm = [wolf for wolf in wolves if wolf not in doubtful]
+assert doubtful and all(are_well_apart(first, second) for first, second in combinations(firm, 2))
+for wolf, words in doubtful.items():
+    assert labels_in(words) == [other for other in firm if not are_well_apart(wolf, other)], wolf
+    assert any(sample in reruns for each in [wolf, *labels_in(words)] for sample in wolves[each]), wolf
+
+assert set(strays) <= set(unresolved) and set(reruns) <= set(results)
+most = len(wolves) + sum("another" in words for words in strays.values())
+assert summary == f"The register counts {len(wolves)} wolves. The doubts allow {len(firm)} to {most}."
