@@ -1,9 +1,13 @@
 // How sure the head count is, and which samples would settle it.
-import ./evidence { Sample }
-import ./ledger { Standing }
+part doubts_lemmas
+
+import ./evidence { Evidence, Sample }
+import ./grouping_lemmas
+import ./ledger { Ledger, Standing }
 import ./markers
-import ./profile { Profile }
+import ./profile { Profile, differ, well_apart }
 import ./register { Register }
+import ./rules
 
 // `may_be` has the firm wolves that this one isn't well apart from.
 pub data Doubtful { wolf: Profile, may_be: List<Profile> }
@@ -25,14 +29,91 @@ pub data Doubts {
   reruns: List<Rerun>,
 }
 
+// What a proof can't know of Python: results that differ nowhere don't conflict, and if one is
+// complete and the other has enough markers, they match.
+spec fn verdicts_follow_markers(register: Register) -> Bool {
+  every a: Sample {
+    every b: Sample {
+      if register.ledger.result(a) is some(first)
+          and register.ledger.result(b) is some(second)
+          and every number: Int { not markers.disagree(first, second, number) } {
+        register.evidence.verdict(a, b) != :conflicting
+          and if markers.is_complete(first) and register.evidence.verdict(b, b) == :matching {
+            register.evidence.verdict(a, b) == :matching
+          }
+      }
+    }
+  }
+}
+
 pub fn assess(register: Register) -> Doubts {
+  // Each wolf is either firm or doubtful, and is judged by its samples' standing results.
+  claim every judged in result.firm + result.doubtful.map(each => each.wolf) {
+    any wolf in register.roster.wolves { judged.describes(register.ledger, wolf) }
+  }
+
+  claim every firm in result.firm {
+    every each in result.doubtful { firm.label != each.wolf.label }
+  }
+
+  claim every wolf in register.roster.wolves {
+    (any firm in result.firm { firm.describes(register.ledger, wolf) })
+      or any each in result.doubtful { each.wolf.describes(register.ledger, wolf) }
+  }
+
+  claim every first in result.firm {
+    every second in result.firm { first == second or well_apart(first, second) }
+  }
+
+  // A doubtful wolf may be some firm one, and is listed with just those that it may be.
+  claim every each in result.doubtful {
+    not each.may_be.is_empty() and every other: Profile {
+      each.may_be.has(other) == (result.firm.has(other) and not well_apart(each.wolf, other))
+    }
+  }
+
+  // For each of those, the lab is asked for a sample of one wolf or the other.
+  claim if verdicts_follow_markers(register) {
+    every each in result.doubtful {
+      every firm in each.may_be {
+        any rerun in result.reruns { each.wolf.holds(rerun.sample) or firm.holds(rerun.sample) }
+      }
+    }
+  }
+
+  // The lab is only asked for a sample that stands, and only once.
+  claim every rerun in result.reruns {
+    register.ledger.result(rerun.sample) is not none and not rerun.numbers.is_empty()
+  }
+
+  claim result.reruns.all_distinct(rerun => rerun.sample)
+
   wolves = profile.ranked(register)
   firm = keep_apart(wolves, (wolf, earlier) => wolf.is_well_apart(earlier))
-  doubtful = wolves
+  doubtful = doubtful_wolves(wolves, firm)
+  prove every each in doubtful {
+    every other in each.may_be {
+      if verdicts_follow_markers(register) { not has_nothing_to_run(each.wolf, other) }
+    }
+  } by {
+    there_is_something_to_run(register, each.wolf, other)
+  }
+
+  wanted = requests(register, wolves, doubtful)
+  Doubts { firm, doubtful, strays: strays(register), reruns: reruns(register.ledger, wanted) }
+}
+
+fn doubtful_wolves(wolves: [Profile], firm: [Profile]) -> List<Doubtful> {
+  claim result.map(each => each.wolf) == wolves.filter(wolf => not firm.has(wolf))
+  claim every each in result {
+    every other: Profile {
+      each.may_be.has(other) == (firm.has(other) and not well_apart(each.wolf, other))
+    }
+  }
+
+  wolves
     .filter(wolf => not firm.has(wolf))
     .map(wolf => Doubtful { wolf, may_be: firm.filter(other => not wolf.is_well_apart(other)) })
-
-  Doubts { firm, doubtful, strays: strays(register), reruns: reruns(register, wolves, doubtful) }
 }
 
 pub fn Doubts.fewest(self) -> Int { @firm.size }
@@ -43,28 +124,86 @@ pub fn Doubts.most(self) -> Int {
 
 // The strays, with the most complete first.
 fn strays(register: Register) -> List<Stray> {
-  evidence = register.evidence
-  samples =
-    register.ledger.ranked().filter(each => is_stray(register, each)).map(each => each.sample)
-  extra = keep_apart(samples, (sample, earlier) => evidence.are_conflicting(sample, earlier))
-  samples.map(sample => {
-    if extra.has(sample) { return Stray { sample, same_as: none } }
-    Stray {
-      sample,
-      same_as: extra.first_where(other => not evidence.are_conflicting(sample, other)),
+  claim every sample: Sample {
+    result.any(stray => stray.sample == sample) == strays_from_all(register, sample)
+  }
+
+  claim every stray in result {
+    every wolf in register.roster.wolves { not wolf.samples.has(stray.sample) }
+  }
+
+  claim are_sorted_out(register.evidence, result)
+
+  found = register.ledger.ranked().filter(each => is_stray(register, each))
+  sort_out(register.evidence, found.map(each => each.sample))
+}
+
+// The sample stands, has a marker, and conflicts with a sample of every wolf.
+spec fn strays_from_all(register: Register, sample: Sample) -> Bool {
+  opaque
+
+  register.ledger.result(sample) is some(read)
+    and read.any(marker => marker is not none)
+    and every wolf in register.roster.wolves {
+      any other in wolf.samples { rules.conflict(register.evidence, sample, other) }
     }
-  })
 }
 
 // No sample conflicts with its own wolf, so a stray is always unresolved.
 fn is_stray(register: Register, standing: Standing) -> Bool {
+  claim if register.ledger.result(standing.sample) == standing.markers {
+    result == strays_from_all(register, standing.sample)
+  }
+
   markers.count_read(standing.markers) > 0 and register.roster.wolves.all(wolf => {
     wolf.samples.any(other => register.evidence.are_conflicting(standing.sample, other))
   })
 }
 
+// No two extra strays could be one animal, and any other could be the extra one that it names.
+spec fn are_sorted_out(evidence: Evidence, all: [Stray]) -> Bool {
+  every stray in all {
+    if stray.same_as is some(extra) {
+      all.has(Stray { sample: extra, same_as: none })
+        and not rules.conflict(evidence, stray.sample, extra)
+    } else {
+      every other in all {
+        if other.same_as is none and other != stray {
+          rules.conflict(evidence, stray.sample, other.sample)
+        }
+      }
+    }
+  }
+}
+
+fn sort_out(evidence: Evidence, samples: [Sample]) -> List<Stray> {
+  claim result.map(stray => stray.sample) == samples
+  claim are_sorted_out(evidence, result)
+
+  extra = keep_apart(samples, (sample, earlier) => evidence.are_conflicting(sample, earlier))
+
+  // An extra one conflicts with all of the others, so it finds none.
+  samples.map(sample => Stray {
+    sample,
+    same_as: extra.first_where(
+      other => other != sample and not evidence.are_conflicting(sample, other)
+    ),
+  })
+}
+
 // Takes the items in order, and keeps each one that's apart from all of those kept before it.
-fn keep_apart<T: Copy>(items: [T], are_apart: pure fn(T, T) -> Bool) -> List<T> {
+fn keep_apart<T: Copy + Equal>(items: [T], are_apart: pure fn(T, T) -> Bool) -> List<T> {
+  claim every item in result { items.has(item) }
+  claim every item in items {
+    result.has(item) or any other in result { not are_apart(item, other) }
+  }
+
+  claim every i, later in result {
+    every j, earlier in result {
+      if j < i { are_apart(later, earlier) }
+    }
+  }
+
   var kept = List<T>()
   for item in items {
     if kept.all(earlier => are_apart(item, earlier)) { kept.push(item) }
@@ -73,31 +212,82 @@ fn keep_apart<T: Copy>(items: [T], are_apart: pure fn(T, T) -> Bool) -> List<T> 
   kept
 }
 
-fn reruns(register: Register, wolves: [Profile], doubtful: [Doubtful]) -> List<Rerun> {
-  var requests = Set<Request>()
-  for each in doubtful {
-    for firm in each.may_be { requests.extend(to_settle(each.wolf, firm)) }
+// What the doubtful wolves and the unresolved samples call for.
+fn requests(register: Register, wolves: [Profile], doubtful: [Doubtful]) -> Set<Request> {
+  claim every each in doubtful {
+    every firm in each.may_be { is_looked_into(each.wolf, firm, result) }
   }
 
-  standing = register.ledger.standing()
+  var wanted = Set<Request>()
   placed = register.placed()
-  for each in standing {
+  for each in register.ledger.standing() {
     if placed.has(each.sample) { continue }
-    requests.extend(to_place(register, wolves, each))
-    if is_stray(register, each) { requests.extend(to_complete(each)) }
+    wanted.extend(to_place(register, wolves, each))
+    if is_stray(register, each) { wanted.extend(to_complete(each)) }
   }
 
-  standing
-    .map(each => Rerun {
-      sample: each.sample,
-      numbers: markers.numbers(each.markers)
-        .filter(number => requests.has(Request { sample: each.sample, number })),
-    })
-    .filter(rerun => not rerun.numbers.is_empty())
+  for at, each in doubtful {
+    invariant every done in doubtful[..at] {
+      every firm in done.may_be { is_looked_into(done.wolf, firm, wanted) }
+    }
+
+    for next, firm in each.may_be {
+      invariant every done in doubtful[..at] {
+        every other in done.may_be { is_looked_into(done.wolf, other, wanted) }
+      }
+
+      invariant every done in each.may_be[..next] { is_looked_into(each.wolf, done, wanted) }
+
+      settling = to_settle(each.wolf, firm)
+      wanted.extend(settling)
+      prove if settling.size > 0 { wanted.has(settling[0]) }
+    }
+  }
+
+  wanted
+}
+
+fn reruns(ledger: Ledger, wanted: Set<Request>) -> List<Rerun> {
+  claim every rerun in result {
+    ledger.result(rerun.sample) is not none and not rerun.numbers.is_empty()
+  }
+
+  claim result.all_distinct(rerun => rerun.sample)
+  claim every request in wanted {
+    if ledger.result(request.sample) is some(read) and 1 <= request.number <= read.size {
+      any rerun in result { rerun.sample == request.sample }
+    }
+  }
+
+  var all = List<Rerun>()
+  standing = ledger.standing()
+  for at, each in standing {
+    invariant all.all_distinct(rerun => rerun.sample)
+    invariant every rerun in all {
+      any done in standing[..at] { done.sample == rerun.sample }
+    }
+
+    invariant every done in standing[..at] {
+      every request in wanted {
+        if request.sample == done.sample and 1 <= request.number <= done.markers.size {
+          any rerun in all { rerun.sample == request.sample }
+        }
+      }
+    }
+
+    sample = each.sample
+    numbers = markers.numbers(each.markers).filter(number => wanted.has(Request { sample, number }))
+    if not numbers.is_empty() { all.push(Rerun { sample, numbers }) }
+  }
+
+  all
 }
 
 // What would show whether a doubtful wolf is this firm one.
 fn to_settle(doubtful: Profile, firm: Profile) -> List<Request> {
+  claim well_apart(doubtful, firm) or has_nothing_to_run(doubtful, firm) or not result.is_empty()
+  claim every request in result { is_about(request, doubtful) or is_about(request, firm) }
+
   number = doubtful.differences(firm).first() else return to_complete(doubtful.most_complete())
   lone_reading(doubtful, number) + lone_reading(firm, number)
 }
@@ -118,6 +308,11 @@ fn to_place(register: Register, wolves: [Profile], standing: Standing) -> List<R
 }
 
 fn to_complete(standing: Standing) -> List<Request> {
+  claim result.is_empty() == markers.is_complete(standing.markers)
+  claim every request in result {
+    request.sample == standing.sample and 1 <= request.number <= standing.markers.size
+  }
+
   markers.numbers(standing.markers)
     .filter(number => not markers.is_read(standing.markers, number))
     .map(number => Request { sample: standing.sample, number })

@@ -92,8 +92,21 @@ pub fn Ledger.standing(self) -> List<Standing> {
   standing
 }
 
+// The list has each result that stands, once, and no other.
+pub spec fn Ledger.stands_at(self, results: [Standing]) -> Bool {
+  (every each in results { @result(each.sample) == each.markers })
+    and results.all_distinct(each => each.sample)
+    and every sample: Sample {
+      if @result(sample) is not none {
+        any each in results { each.sample == sample }
+      }
+    }
+}
+
 // The standing results, with the most complete first. Ties go by name and not by number, so that
 // the order of arrival has no say.
 pub fn Ledger.ranked(self) -> List<Standing> {
+  claim @stands_at(result)
+
   @standing().sorted_by(each => (-markers.count_read(each.markers), @name(each.sample)))
 }

@@ -37,8 +37,31 @@ pub fn format(markers: Markers) -> Text {
 
 pub fn count_read(markers: Markers) -> Int { markers.count(marker => marker is not none) }
 
-// Markers are numbered from 1.
-pub fn numbers(markers: Markers) -> List<Int> { List.filled_by(markers.size, at => at + 1) }
+// The shorter and the longer allele at this marker, if it was read. Markers are numbered from 1.
+pub spec fn alleles(markers: Markers, number: Int) -> (Int, Int)? {
+  if 1 <= number <= markers.size and markers[number - 1] is some(marker) {
+    some((min(marker.first, marker.second), max(marker.first, marker.second)))
+  } else {
+    none
+  }
+}
+
+pub spec fn disagree(first: Markers, second: Markers, number: Int) -> Bool {
+  alleles(first, number) is some(ours)
+    and alleles(second, number) is some(theirs)
+    and ours != theirs
+}
+
+pub spec fn is_complete(markers: Markers) -> Bool {
+  every number in 1..=markers.size { alleles(markers, number) is not none }
+}
+
+pub fn numbers(markers: Markers) -> List<Int> {
+  claim every number: Int { result.has(number) == (1 <= number <= markers.size) }
+  claim result.all_distinct(number => number)
+
+  List.filled_by(markers.size, at => at + 1)
+}
 
 fn with_number(markers: Markers, number: Int) -> Marker? {
   if 1 <= number <= markers.size { markers[number - 1] } else { none }
@@ -48,6 +71,8 @@ pub fn is_read(markers: Markers, number: Int) -> Bool { with_number(markers, num
 
 // Both results have this marker, and its alleles differ whichever way round they're taken.
 pub fn differ_at(first: Markers, second: Markers, number: Int) -> Bool {
+  claim result == disagree(first, second, number)
+
   ours = with_number(first, number) else return false
   theirs = with_number(second, number) else return false
   ours != theirs and ours != Marker { first: theirs.second, second: theirs.first }

@@ -1,26 +1,85 @@
 // A wolf's profile, which combines its samples' markers, and what tells two profiles apart.
-import ./ledger { Standing }
+import ./evidence { Sample }
+import ./ledger { Ledger, Standing }
 import ./markers
 import ./register { Register }
-import ./roster { Label }
+import ./roster { Label, Wolf }
 
 // `results` are those of the wolf's samples, with the most complete first. They never conflict, so
 // any that has a marker speaks for the wolf.
 pub data Profile { label: Label, results: List<Standing> }
+  where results.size > 0 and every each in results { each.markers.size == results[0].markers.size }
+
+// The profile has the wolf's label, and the standing result of each of its samples, once.
+pub spec fn Profile.describes(self, ledger: Ledger, wolf: Wolf) -> Bool {
+  @label == wolf.label
+    and @results.all_distinct(each => each.sample)
+    and (every each in @results {
+      wolf.samples.has(each.sample) and ledger.result(each.sample) == each.markers
+    })
+    and every sample in wolf.samples { @holds(sample) }
+}
+
+pub spec fn Profile.holds(self, sample: Sample) -> Bool {
+  any each in @results { each.sample == sample }
+}
+
+pub spec fn differ(first: Profile, second: Profile, number: Int) -> Bool {
+  any ours in first.results {
+    any theirs in second.results { markers.disagree(ours.markers, theirs.markers, number) }
+  }
+}
+
+spec fn is_borne_out(wolf: Profile, number: Int) -> Bool {
+  wolf.results.count(each => markers.alleles(each.markers, number) is not none) >= 2
+}
+
+// They differ at two markers, or at one that at least two samples of each have.
+pub spec fn well_apart(first: Profile, second: Profile) -> Bool {
+  any number: Int {
+    differ(first, second, number)
+      and ((any another: Int { another != number and differ(first, second, another) })
+        or (is_borne_out(first, number) and is_borne_out(second, number)))
+  }
+}
 
 // Every wolf's profile, with the most samples first, then the fullest, then by the first of its
 // samples' names. Labels depend on the order of arrival, so they have no say.
 pub fn ranked(register: Register) -> List<Profile> {
+  claim result.size == register.roster.wolves.size
+  claim result.all_distinct(profile => profile.label)
+  claim every wolf in register.roster.wolves {
+    any profile in result { profile.describes(register.ledger, wolf) }
+  }
+
+  claim every profile in result {
+    any wolf in register.roster.wolves { profile.describes(register.ledger, wolf) }
+  }
+
   results = register.ledger.ranked()
+  prove every wolf in register.roster.wolves {
+    every sample in wolf.samples { register.ledger.result(sample) is not none }
+  }
+
   register.roster.wolves
-    .map(wolf => Profile {
-      label: wolf.label,
-      results: results.filter(each => wolf.samples.has(each.sample)),
-    })
-    .sorted_by(profile => {
-      names = register.names(profile.results.map(each => each.sample))
-      (-profile.results.size, -profile.count_read(), names)
-    })
+    .map(wolf => profile_of(wolf, results))
+    .sorted_by(profile => (-profile.results.size, -profile.count_read(), profile.names(register)))
+}
+
+fn profile_of(wolf: Wolf, results: [Standing]) -> Profile {
+  claim result.label == wolf.label
+  claim every ledger: Ledger {
+    if ledger.stands_at(results)
+        and every sample in wolf.samples { ledger.result(sample) is not none } {
+      result.describes(ledger, wolf)
+    }
+  }
+
+  Profile { label: wolf.label, results: results.filter(each => wolf.samples.has(each.sample)) }
+}
+
+fn Profile.names(self, register: Register) -> List<Text> {
+  register.names(@results.map(each => each.sample))
 }
 
 pub fn Profile.most_complete(self) -> read Standing { @results[0] }
@@ -29,6 +88,11 @@ fn Profile.numbers(self) -> List<Int> { markers.numbers(@most_complete().markers
 
 // The results that have this marker.
 pub fn Profile.readings(self, number: Int) -> List<Standing> {
+  claim (result.size >= 2) == is_borne_out(self, number)
+  claim every each: Standing {
+    result.has(each) == (@results.has(each) and markers.alleles(each.markers, number) is not none)
+  }
+
   @results.filter(each => markers.is_read(each.markers, number))
 }
 
@@ -39,6 +103,8 @@ fn Profile.has(self, number: Int) -> Bool {
 fn Profile.count_read(self) -> Int { @numbers().count(number => @has(number)) }
 
 fn Profile.differs_at(self, other: Profile, number: Int) -> Bool {
+  claim result == differ(self, other, number)
+
   @results.any(ours => {
     other.results.any(theirs => markers.differ_at(ours.markers, theirs.markers, number))
   })
@@ -52,14 +118,22 @@ pub fn any_differ_at(profiles: [Profile], number: Int) -> Bool {
 
 // The numbers of the markers at which the two profiles differ.
 pub fn Profile.differences(self, other: Profile) -> List<Int> {
+  claim every number: Int { result.has(number) == differ(self, other, number) }
+  claim result.all_distinct(number => number)
+
   @numbers().filter(number => @differs_at(other, number))
 }
 
 // No one wrong reading could be all that tells these two wolves apart.
 pub fn Profile.is_well_apart(self, other: Profile) -> Bool {
+  claim result == well_apart(self, other)
+
   match @differences(other) {
     [] => false
     [number] => @readings(number).size >= 2 and other.readings(number).size >= 2
-    else => true
+    [first, second, ..] => {
+      prove first != second and differ(self, other, first) and differ(self, other, second)
+      true
+    }
   }
 }
