@@ -91,6 +91,12 @@ pub fn assess(register: Register) -> Doubts {
   wolves = profile.ranked(register)
   firm = keep_apart(wolves, (wolf, earlier) => wolf.is_well_apart(earlier))
   doubtful = doubtful_wolves(wolves, firm)
+
+  // A wolf is only passed over for being close to a firm one.
+  prove every each in doubtful {
+    any other in firm { not well_apart(each.wolf, other) }
+  }
+
   prove every each in doubtful {
     every other in each.may_be {
       if verdicts_follow_markers(register) { not has_nothing_to_run(each.wolf, other) }
@@ -227,10 +233,6 @@ fn requests(register: Register, wolves: [Profile], doubtful: [Doubtful]) -> Set<
   }
 
   for at, each in doubtful {
-    invariant every done in doubtful[..at] {
-      every firm in done.may_be { is_looked_into(done.wolf, firm, wanted) }
-    }
-
     for next, firm in each.may_be {
       invariant every done in doubtful[..at] {
         every other in done.may_be { is_looked_into(done.wolf, other, wanted) }

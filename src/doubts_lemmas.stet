@@ -31,15 +31,6 @@ proof fn there_is_something_to_run(register: Register, doubtful: Profile, firm: 
   i = wolves.find_where(wolf => doubtful.describes(register.ledger, wolf)) else return
   j = wolves.find_where(wolf => firm.describes(register.ledger, wolf)) else return
   complete = doubtful.results.first_where(each => markers.is_complete(each.markers)) else return
-  prove every each in firm.results {
-    every number: Int { not markers.disagree(complete.markers, each.markers, number) }
-  } by {
-    prove not differ(doubtful, firm, number)
-  }
-
-  prove every each in firm.results {
-    register.evidence.verdict(each.sample, each.sample) == :matching
-  }
 
   prove every each in firm.results {
     register.evidence.verdict(complete.sample, each.sample) == :matching
