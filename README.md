@@ -17,6 +17,7 @@ Build it with `stet build`, which needs Python 3.11 or later and a C compiler. T
     tmp/main                                     # compare the registers on an invented winter
     tmp/main --seed 7 --packs 10                 # another winter, with more wolves
     tmp/main list                                # wolves, unresolved samples and retired labels
+    tmp/main doubts                              # how sure the count is, and what to run again
     tmp/main trace W14                           # what became of one label
     tmp/main notices                             # the invented winter, as CSV
     tmp/main compare --file examples/small.csv   # a winter of your own
@@ -56,6 +57,45 @@ share six markers or more. A sample *fits* a wolf if it matches one of its sampl
 with none. The most complete samples are placed first. A sample is *tangled* if it can't be placed
 without some sample fitting two wolves. The register then looks for an order that tangles fewer.
 
+## How sure the count is
+
+`tmp/main doubts` gives the count as a range, with the reasons and the samples that would settle it:
+
+    The register counts 5 wolves. The doubts allow 4 to 6.
+
+    1 doubtful wolf
+      W3  may be W1 (no difference) or W2 (marker 7)
+
+    1 stray sample
+      fen  may be another wolf
+
+    2 samples to run again
+      bog  markers 7 8
+      fen  markers 4 5 6 7 8
+
+**The range is no guarantee.** A wolf may leave no sample, and a wrong result may not have been
+caught yet. It runs from the number of firm wolves to the number of all wolves plus the extra strays.
+If those are equal, the report says "The count isn't in doubt."
+
+**Doubtful wolves.** Markers are numbered from 1, and a wolf's *profile* combines its samples'
+markers. Two wolves are *well apart* if their profiles differ at two markers or more, or at one that
+at least two samples of each have. Wolves are taken with the most samples first, then the fullest
+profile, then by their first sample's name. One is *firm* if it's well apart from every firm wolf
+before it. Otherwise it's *doubtful*, and is listed with each firm wolf that it isn't well apart
+from, and the marker at which they differ.
+
+**Strays.** A *stray* is an unresolved sample that has a marker, and conflicts with a sample of every
+wolf. They're taken with the most complete first, then by name. One that conflicts with every extra
+stray before it is *extra*, and "may be another wolf". Any other "may be the same as" the first extra
+one that it doesn't conflict with.
+
+**Samples to run again.** Each is listed once, with all of the markers that are wanted:
+- Where a doubtful and a firm wolf differ at a marker, any sample that's the only one of its wolf to
+  have that marker.
+- Where they don't differ, the doubtful wolf's most complete sample, for the markers that it lacks.
+- A sample that fits several wolves, for the markers at which their profiles differ.
+- Every stray, for the markers that it lacks.
+
 ## What's proved
 
 These hold of the new register, whatever verdicts Python gives (src/rules.stet has the terms). They
@@ -90,6 +130,18 @@ say nothing of a run that stops with a panic, as it would if Python's answer had
   of shared samples links them, and only then.
 - The differences of the matches that aren't one to one add up to the difference in head counts.
 
+**The doubts** (src/profile.stet has the terms)
+- Each wolf is either firm or doubtful, and is judged by its samples' standing results.
+- Any two firm wolves are well apart. A doubtful wolf may be at least one firm wolf, and is given
+  with just those that it isn't well apart from.
+- For each of those, the lab is asked for a sample of one wolf or the other. This alone assumes
+  something of Python: that results which differ nowhere don't conflict, and that they match if one
+  is complete and the other has enough markers.
+- A withdrawn sample is never asked for. No sample is asked for twice, or with no markers.
+- The strays are just the standing samples that have a marker and conflict with every wolf, and none
+  is in a wolf. Any two extra ones conflict, and each of the rest names an extra one that it doesn't
+  conflict with.
+
 ## What's only tested
 
 - The Python code and its glue, including that a verdict depends on its two results alone.
@@ -105,6 +157,9 @@ say nothing of a run that stops with a panic, as it would if Python's answer had
 - That notices are taken a day at a time, and that the labels are updated once a day, by that day's
   verdicts.
 - The reason that's given for an unresolved sample.
+- The rest of the doubts: the order in which wolves and strays are taken, the ends of the range, and
+  just which samples and markers are asked for. The whole report is compared with a plain version's.
+- That the order of arrival changes nothing in the doubts but the labels.
 - Feeding the old register, and turning the wolves into lists of names for the matchup.
 - Reading files, inventing winters, and that the reports print all of this faithfully.
 
