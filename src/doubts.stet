@@ -106,7 +106,29 @@ pub fn assess(register: Register) -> Doubts {
   }
 
   wanted = requests(register, wolves, doubtful)
-  Doubts { firm, doubtful, strays: strays(register), reruns: reruns(register.ledger, wanted) }
+  to_run = reruns(register.ledger, wanted)
+
+  // A request about a wolf names one of its standing samples, and so reaches the lab.
+  prove every wolf in wolves {
+    every request in wanted {
+      if is_about(request, wolf) {
+        any rerun in to_run { wolf.holds(rerun.sample) }
+      }
+    }
+  }
+
+  // Both wolves are among those, so whatever settles their doubt is run.
+  prove every each in doubtful {
+    every other in each.may_be {
+      has_nothing_to_run(each.wolf, other)
+        or any rerun in to_run { each.wolf.holds(rerun.sample) or other.holds(rerun.sample) }
+    }
+  } by {
+    prove wolves.has(each.wolf) and wolves.has(other) and not well_apart(each.wolf, other)
+    prove is_looked_into(each.wolf, other, wanted)
+  }
+
+  Doubts { firm, doubtful, strays: strays(register), reruns: to_run }
 }
 
 fn doubtful_wolves(wolves: [Profile], firm: [Profile]) -> List<Doubtful> {
