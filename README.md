@@ -73,9 +73,9 @@ without some sample fitting two wolves. The register then looks for an order tha
       bog  markers 7 8
       fen  markers 4 5 6 7 8
 
-**The range is no guarantee.** A wolf may leave no sample, and a wrong result may not have been
-caught yet. It runs from the number of firm wolves to the number of all wolves plus the extra strays.
-If those are equal, the report says "The count isn't in doubt."
+The range runs from the number of firm wolves to the number of all wolves plus the extra strays. If
+those are equal, the report says "The count isn't in doubt." **The range is no guarantee:** a wolf
+may leave no sample, and a wrong result may not have been caught yet.
 
 **Doubtful wolves.** Markers are numbered from 1, and a wolf's *profile* combines its samples'
 markers. Two wolves are *well apart* if their profiles differ at two markers or more, or at one that
