@@ -1,7 +1,9 @@
 # Notes
 
 ## Open questions
-None.
+- May a `*` reach back past a withdrawal? "As the lab last reported it" could mean the withdrawn
+  result, but rule 5 gives that no say. So for now such a `*` has nothing to stand for, and the file
+  is refused.
 
 ## Rules that must always hold
 1. No sample is counted for two wolves.
@@ -23,6 +25,10 @@ None.
     asked for.
 12. Apart from the labels, the report of doubts depends only on the results that stand, and not on
     the order in which they came.
+13. A file with `*` that's accepted gives the same answers, from every command, as that file with
+    its markers written out.
+14. A marker that a row gives, as alleles or as `-`, is never changed by an earlier row, and no row
+    takes a marker from another sample.
 
 ## Other rules
 - The new register takes a day's notices together, so a result that's replaced on the same day never
@@ -30,7 +36,10 @@ None.
 - Two names are the same sample if they differ only in how an accented letter was typed, or in
   invisible characters. Capitals count, so S1 and s1 are two samples.
 - Withdrawing a sample that has no standing result is a mistake in the file. A withdrawn sample may
-  be reported again.
+  be reported again, but with no `*` in that result.
+- A `*` stands for that marker, read or not, in the sample's result before it, by date and then by
+  the file's order. That includes a result that's replaced on the same day. Once it's filled in, the
+  row is a result like any other, and is the one that stands.
 - In both registers, a sample with fewer than six markers starts no wolf. One with six or more that
   matches nothing is a wolf of its own, even if nothing conflicts with it, so counts can run high.
 - Two wolves are distinct if a sample of one conflicts with a sample of the other. A sample that fits
