@@ -5,13 +5,17 @@ const grey = "1/2 1/2 1/2 1/2 1/2 1/2 1/2"
 const brown = "1/2 1/2 1/2 1/2 1/2 1/2 3/3"
 const either = "1/2 1/2 1/2 1/2 1/2 1/2 -"
 
+fn result_of(text: Str) -> markers.Markers {
+  markers.fill_in(markers.parse(text), []) else panic("these results have no *")
+}
+
 fn links(first: Str, second: Str) -> List<Link> {
-  Legacy.compare([markers.parse(first)], [markers.parse(second)])[0]
+  Legacy.compare([result_of(first)], [result_of(second)])[0]
 }
 
 fn register_of(results: [(Str, Str)]) -> OldRegister {
   var register = OldRegister.open()
-  for (sample, text) in results { register.file(sample, markers.parse(text)) }
+  for (sample, text) in results { register.file(sample, result_of(text)) }
   register
 }
 
@@ -38,7 +42,7 @@ type Reading = [(Length, Length)?; 4]
 
 // Four more markers always agree, so these four decide the verdict.
 fn completed(reading: Reading) -> markers.Markers {
-  markers.parse("1/2 1/2 1/2 1/2")
+  result_of("1/2 1/2 1/2 1/2")
     + reading.map(pair => pair.map(((first, second)) => markers.Marker { first, second }))
 }
 
@@ -89,7 +93,7 @@ test "a corrected sample keeps its animal" {
 test "a sample with too few markers waits for a better result" {
   var register = register_of([("a", "1/2 - - - - - -")])
   expect register.summary() == ""
-  register.file("a", markers.parse(grey))
+  register.file("a", result_of(grey))
   expect register.summary() == "U1=a"
   register.withdraw("a")
   expect register.summary() == ""

@@ -8,20 +8,18 @@ pub data Marker { first: Allele, second: Allele }
 // One entry for each marker on the lab's panel.
 pub type Markers = List<Marker?>
 
+// What a row says of one marker. It gives alleles or `-`, or has `*` to keep the last result's.
+pub type Entry = given(Marker?) | kept
+
 pub data InvalidMarker { word: Text }
 
-pub fn parse(text: Str) -> Markers {
-  var markers = Markers()
-  for word in text.words() {
-    if word == "-" {
-      markers.push(none)
-    } else {
-      marker = parse_marker(word) else fail InvalidMarker { word }
-      markers.push(marker)
-    }
-  }
+pub fn parse(text: Str) -> List<Entry> { text.words().map(word => parse_entry(word)) }
 
-  markers
+fn parse_entry(word: Str) -> Entry {
+  if word == "*" { return :kept }
+  if word == "-" { return :given(none) }
+  marker = parse_marker(word) else fail InvalidMarker { word }
+  :given(marker)
 }
 
 fn parse_marker(word: Str) -> Marker? {
@@ -30,6 +28,20 @@ fn parse_marker(word: Str) -> Marker? {
 }
 
 fn parse_allele(digits: Str) -> Allele? { Allele.of(try digits.parse_digits(10)) }
+
+// Returns none if a `*` has nothing in `last` to stand for.
+pub fn fill_in(entries: [Entry], last: [Marker?]) -> Markers? {
+  var markers = Markers()
+  for at, entry in entries {
+    match entry {
+      :given(marker) => markers.push(marker)
+      :kept if at < last.size => markers.push(last[at])
+      :kept => return none
+    }
+  }
+
+  markers
+}
 
 pub fn format(markers: Markers) -> Text {
   markers.map(marker => if marker is some(m) { "{m.first}/{m.second}" } else { "-" }).join(" ")
@@ -78,14 +90,18 @@ pub fn differ_at(first: Markers, second: Markers, number: Int) -> Bool {
   ours != theirs and ours != Marker { first: theirs.second, second: theirs.first }
 }
 
-expect parse("120/124  -") == [Marker { first: 120, second: 124 }, none]
-expect count_read(parse("1/2 - 3/3")) == 2
+expect parse("120/124  - *") == [:given(Marker { first: 120, second: 124 }), :given(none), :kept]
+expect fill_in(parse("1/2 - 3/3"), []).map(markers => count_read(markers)) == 2
 
 test "a marker is two positive lengths" {
   word = each("120", "120/", "0/4", "-1/4", "1/2/3", "--", "1/99999999999999999999")
   expect parse("1/2 {word}") fails InvalidMarker { .. }
 }
 
+test "a * stands for a whole marker" {
+  expect parse(each("*/124", "120/*", "*/*", "**", "*-")) fails InvalidMarker { .. }
+}
+
 test "markers read back as they were written" (markers: Markers) {
-  expect parse(format(markers)) == markers
+  expect fill_in(parse(format(markers)), []) == markers
 }

@@ -2,12 +2,13 @@
 //
 //     date,sample,result
 //     2026-11-02,S1,120/124 - 98/98
+//     2026-11-23,S1,* 141/145 *
 //     2026-12-14,S1,withdrawn
 import csv
 import system
 import time
 import unicode
-import ./markers { Markers }
+import ./markers { Entry, Markers }
 
 // A result for a sample that already has one replaces it.
 pub type News = reported(Markers) | withdrawn
@@ -22,7 +23,9 @@ InvalidLine is Shown {
 
 const columns: List<Text> = ["date", "sample", "result"]
 
-data Row { line: Int, notice: Notice }
+// A notice as the file has it, before any `*` is filled in.
+data Row { line: Int, date: time.Date, sample: Text, news: WrittenNews }
+type WrittenNews = reported(List<Entry>) | withdrawn
 
 // Returns the notices by date, and in the file's order within a day. Every result has the same
 // number of markers, and only a sample that has a result is withdrawn.
@@ -32,9 +35,8 @@ pub fn parse(text: Str) -> List<Notice> {
   }
 
   check_panel(rows)
-  rows.sort_by(row => row.notice.date)
-  check_withdrawals(rows)
-  rows.map(row => row.notice)
+  rows.sort_by(row => row.date)
+  to_notices(rows)
 }
 
 fn read_rows(text: Str) -> List<Row> {
@@ -43,30 +45,27 @@ fn read_rows(text: Str) -> List<Row> {
     fail InvalidLine { line: 1, problem: "expected the heading {columns.join(",")}" }
   }
 
-  while reader.next() {
-    rows.push(Row { line: reader.line, notice: parse_notice(reader.row, reader.line) })
-  }
-
+  while reader.next() { rows.push(parse_row(reader.row, reader.line)) }
   rows
 }
 
-fn parse_notice(cells: [Text], line: Int) -> Notice {
+fn parse_row(cells: [Text], line: Int) -> Row {
   date = time.Date.read(cells[0].trim())
     else fail InvalidLine { line, problem: "expected a date such as 2026-11-02" }
 
   sample = parse_name(cells[1])
     else fail InvalidLine { line, problem: "a sample's name has to be one word" }
 
-  if cells[2].trim() == "withdrawn" { return Notice { date, sample, news: :withdrawn } }
-  read = markers.parse(cells[2]) catch e {
+  if cells[2].trim() == "withdrawn" { return Row { line, date, sample, news: :withdrawn } }
+  entries = markers.parse(cells[2]) catch e {
     fail InvalidLine { line, problem: "expected a marker such as 120/124 or -, but found {e.word}" }
   }
 
-  if read.is_empty() {
+  if entries.is_empty() {
     fail InvalidLine { line, problem: "expected markers, or withdrawn" }
   }
 
-  Notice { date, sample, news: :reported(read) }
+  Row { line, date, sample, news: :reported(entries) }
 }
 
 // Both registers tell samples apart by their names' bytes, so each name gets just one spelling.
@@ -84,10 +83,10 @@ fn parse_name(cell: Str) -> Text? {
 fn check_panel(rows: [Row]) {
   var panel_size: Int? = none
   for row in rows {
-    :reported(read) = row.notice.news else continue
-    expected = panel_size else read.size
-    if read.size != expected {
-      problem = "expected {expected.with_noun("marker")} as above, but found {read.size}"
+    :reported(entries) = row.news else continue
+    expected = panel_size else entries.size
+    if entries.size != expected {
+      problem = "expected {expected.with_noun("marker")} as above, but found {entries.size}"
       fail InvalidLine { line: row.line, problem }
     }
 
@@ -95,16 +94,36 @@ fn check_panel(rows: [Row]) {
   }
 }
 
-fn check_withdrawals(rows: [Row]) {
-  var standing = Set<Text>()
+// Reads each row against the result that stands for its sample. A withdrawn result doesn't stand,
+// so no `*` can bring it back.
+fn to_notices(rows: [Row]) -> List<Notice> {
+  var notices = List<Notice>(), standing = Map<Text, Markers>()
   for row in rows {
-    sample = row.notice.sample
-    match row.notice.news {
-      :reported(_) => standing.add(sample)
-      :withdrawn if standing.has(sample) => standing.swap_remove(sample)
-      :withdrawn => {
-        fail InvalidLine { line: row.line, problem: "{sample} has no result to withdraw" }
+    news = news_of(row, standing.get(row.sample))
+    match news {
+      :reported(read) => standing[row.sample] = read
+      :withdrawn => _ = standing.swap_remove(row.sample)
+    }
+
+    notices.push(Notice { date: row.date, sample: row.sample, news })
+  }
+
+  notices
+}
+
+fn news_of(row: Row, standing: Markers?) -> News {
+  match row.news {
+    :reported(entries) => {
+      read = markers.fill_in(entries, standing else []) else {
+        problem = "{row.sample} has no result for * to stand for"
+        fail InvalidLine { line: row.line, problem }
       }
+
+      :reported(read)
+    }
+    :withdrawn if standing is not none => :withdrawn
+    :withdrawn => {
+      fail InvalidLine { line: row.line, problem: "{row.sample} has no result to withdraw" }
     }
   }
 }

@@ -40,6 +40,42 @@ test "only a standing result can be withdrawn" {
     == "line 4: a has no result to withdraw"
 }
 
+fn written_out(rows: Str) -> Text { format(parse(heading + rows)).trim_prefix(heading) }
+
+test "a * keeps its own sample's marker as it was written, read or not" {
+  first = "2026-11-02,a,2/1 - 3/3 4/4\n2026-11-03,b,5/5 5/5 5/5 5/5\n"
+  expect written_out(first + "2026-11-04,a,* * - 6/6") == first + "2026-11-04,a,2/1 - - 6/6\n"
+}
+
+test "a * finds its sample, whichever way the name was typed" {
+  expect written_out("2026-11-02,\u{c5},1/2\n2026-11-03,A\u{30a},*")
+    == "2026-11-02,\u{c5},1/2\n2026-11-03,\u{c5},1/2\n"
+}
+
+test "a sample's first result can't have a *" {
+  refusal = "a has no result for * to stand for"
+  expect complaint("2026-11-02,A,1/2 -\n2026-11-03,a,1/2 *") == "line 3: {refusal}"
+  expect complaint("9999-12-31,a,1/2\n2026-11-02,a,*") == "line 3: {refusal}"
+  expect complaint("2026-11-02,a,*\n2026-11-02,a,1/2") == "line 2: {refusal}"
+}
+
+test "a * doesn't bring back a withdrawn result" {
+  withdrawn = "2026-11-02,a,1/2 3/3\n2026-11-03,a,withdrawn\n"
+  expect complaint(withdrawn + "2026-11-04,a,4/4 *") == "line 4: a has no result for * to stand for"
+
+  again = withdrawn + "2026-11-04,a,4/4 -\n"
+  expect written_out(again + "2026-11-05,a,* *") == again + "2026-11-05,a,4/4 -\n"
+}
+
+test "a * is one marker of its row" {
+  expect complaint("2026-11-02,a,1/2 -\n2026-11-03,a,*")
+    == "line 3: expected 2 markers as above, but found 1"
+  expect complaint("2026-11-02,a,1/2 -\n2026-11-03,a,* * *")
+    == "line 3: expected 2 markers as above, but found 3"
+  expect complaint("2026-11-02,a,1/2\n2026-11-03,a,*/124")
+    == "line 3: expected a marker such as 120/124 or -, but found */124"
+}
+
 test "a damaged file is refused, or else reads back" (position: u16, new_byte: u8?) {
   var bytes = copy valid.bytes
   index = Int(position) % bytes.size
