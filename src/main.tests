@@ -161,16 +161,25 @@ test "a reader that goes away ends the tool with 141" with scenarios {
   })
 }
 
-fn doubts_of(rows: Str) -> CommandResult {
+fn run_on(command: Str, rows: Str) -> CommandResult {
   write_file("winter.csv", "date,sample,result\n{rows}\n")
-  run_command("doubts --file winter.csv")
+  run_command("{command} --file winter.csv")
 }
 
-fn expect_doubts(rows: Str, lines: Str) {
+fn expect_report(command: Str, rows: Str, lines: Str) {
   with_tool(() => {
-    expect doubts_of(rows) == CommandResult { stdout: "{lines}\n" }
+    expect run_on(command, rows) == CommandResult { stdout: "{lines}\n" }
   })
 }
+
+fn expect_refusal(command: Str, rows: Str, message: Str) {
+  with_tool(() => {
+    expect run_on(command, rows)
+      == CommandResult { exit_code: 1, stderr: "wolves: winter.csv: {message}\n" }
+  })
+}
+
+fn expect_doubts(rows: Str, lines: Str) { expect_report("doubts", rows, lines) }
 
 test "doubts asks for the one reading in each wolf that tells two apart" with scenarios {
   with_tool(
@@ -348,10 +357,158 @@ test "doubts asks for the markers that would place a sample that fits several wo
 }
 
 test "doubts refuses the withdrawal of a sample that has no result" with scenarios {
-  with_tool(() => {
-    expect doubts_of("2026-11-02,bog,withdrawn") == CommandResult {
-      exit_code: 1,
-      stderr: "wolves: winter.csv: line 2: bog has no result to withdraw\n",
-    }
-  })
+  expect_refusal("doubts", "2026-11-02,bog,withdrawn", "line 2: bog has no result to withdraw")
+}
+
+test "a rerun of one marker places a sample that fitted two wolves" with scenarios {
+  expect_report(
+    "list",
+    """
+      2026-11-02,ridge,120/124 98/98 141/145 202/206 88/92 160/160 131/135 170/174
+      2026-11-09,lake,120/124 98/98 141/145 202/206 88/92 160/160 135/135 170/170
+      2026-11-16,bog,120/124 98/98 141/145 202/206 88/92 160/160 - -
+      2027-01-25,bog,* * * * * * 131/135 *
+      """,
+    """
+      2 wolves
+        W1  bog ridge
+        W2  lake
+
+      0 unresolved samples
+
+      0 retired labels
+      """,
+  )
+}
+
+test "the reruns that doubts asked for settle the count" with scenarios {
+  expect_report(
+    "doubts",
+    """
+      2026-11-02,ridge,120/124 98/98 141/145 202/206 88/92 160/160 131/135 170/174
+      2026-11-09,lake,120/124 98/98 141/145 202/206 88/92 160/160 135/135 170/174
+      2026-11-16,road,124/128 98/102 141/141 202/202 88/88 160/164 131/131 174/178
+      2027-01-25,ridge,* * * * * * 131/135 *
+      2027-01-25,lake,* * * * * * 131/135 *
+      """,
+    """
+      The register counts 2 wolves. The count isn't in doubt.
+
+      0 doubtful wolves
+
+      0 stray samples
+
+      0 samples to run again
+      """,
+  )
+}
+
+test "notices fills in each *, and a wiped marker stays unread" with scenarios {
+  expect_report(
+    "notices",
+    """
+      2026-11-02,bog,120/124 98/98 - 202/206
+      2026-11-03,fen,124/128 98/102 141/141 -
+      2026-11-09,bog,* - * *
+      2026-11-16,bog,* * 141/145 *
+      2026-11-23,fen,* * * *
+      2026-11-30,bog,120/120 * * *
+      """,
+    """
+      date,sample,result
+      2026-11-02,bog,120/124 98/98 - 202/206
+      2026-11-03,fen,124/128 98/102 141/141 -
+      2026-11-09,bog,120/124 - - 202/206
+      2026-11-16,bog,120/124 - 141/145 202/206
+      2026-11-23,fen,124/128 98/102 141/141 -
+      2026-11-30,bog,120/120 - 141/145 202/206
+      """,
+  )
+}
+
+test "a * goes by date, and within a day by the file's order" with scenarios {
+  expect_report(
+    "notices",
+    """
+      2026-12-07,bog,* * 141/145
+      2026-11-02,bog,120/120 - -
+      2027-01-04,bog,124/124 102/102 145/145
+      2026-12-07,bog,* 98/98 *
+      2026-11-16,bog,120/124 * *
+      """,
+    """
+      date,sample,result
+      2026-11-02,bog,120/120 - -
+      2026-11-16,bog,120/124 - -
+      2026-12-07,bog,120/124 - 141/145
+      2026-12-07,bog,120/124 98/98 141/145
+      2027-01-04,bog,124/124 102/102 145/145
+      """,
+  )
+}
+
+test "both registers take a rerun as a revision" with scenarios {
+  expect_report(
+    "compare",
+    """
+      2026-11-02,road,124/128 98/102 141/141 202/202 88/88 160/164 131/131 174/178
+      2026-11-09,ford,124/128 98/102 141/141 202/202 88/88 160/164 131/131 174/182
+      2026-11-16,cabin,120/124 98/98 141/145 202/206 - - - -
+      2026-12-07,cabin,* * * * 88/92 160/160 * *
+      2027-01-11,ford,* * * * * * * 174/178
+      """,
+    """
+      The old register counts 3 wolves. The new one counts 2, and leaves 0 samples unresolved.
+
+      Head counts at the end of each month
+                 old  new  difference
+        2026-11    2    2           0
+        2026-12    3    3           0
+        2027-01    3    2          -1
+
+      Where they differ
+        -1 U1 and U2 are one wolf: W1
+          U1 -> W1  road
+          U2 -> W1  ford
+
+      Labels that the new register retired
+        2027-01-11  W2 merged into W1 when ford was revised
+
+      1 wolf matched one to one
+        U3=W3
+      """,
+  )
+}
+
+test "a * in a sample's first result is refused" with scenarios {
+  expect_refusal(
+    "list",
+    """
+      2026-11-02,ridge,120/124 98/98 141/145 202/206 88/92 160/160 131/135 170/174
+      2026-11-09,heath,* * * * * * 131/135 *
+      """,
+    "line 3: heath has no result for * to stand for",
+  )
+}
+
+test "a * that's dated before its sample's first result is refused" with scenarios {
+  expect_refusal(
+    "compare",
+    """
+      2026-12-07,marsh,120/124 98/98 141/145 202/206 88/92 160/160 - -
+      2026-11-02,marsh,* * * * * * 131/135 170/174
+      """,
+    "line 3: marsh has no result for * to stand for",
+  )
+}
+
+test "a row with * still needs every marker" with scenarios {
+  expect_refusal(
+    "doubts",
+    """
+      2026-11-02,bog,120/124 98/98 141/145 202/206 88/92 160/160 - -
+      2027-01-25,bog,* * * * * * 131/135
+      """,
+    "line 3: expected 8 markers as above, but found 7",
+  )
 }
