@@ -1,3 +1,6 @@
+import random
+import ./helpers
+
 const heading = "date,sample,result\n"
 const valid = heading + "2026-11-02,Å1,120/124 -\n2026-12-14,Å1,withdrawn\n2026-12-14,Å1,- 9/9\n"
 
@@ -76,8 +79,35 @@ test "a * is one marker of its row" {
     == "line 3: expected a marker such as 120/124 or -, but found */124"
 }
 
+test "a winter reads the same with * for any markers that didn't change" (seed: u64) {
+  notices = helpers.tangled_winter(seed)
+  var rng = random.new(seed), days = Map<Text, Text>()
+  for at, notice in notices {
+    var words: List<Text> = ["withdrawn"]
+    if notice.news is :reported(read) {
+      words = read.map(marker => markers.format([marker]))
+      last = notices[..at].last_where(earlier => earlier.sample == notice.sample)
+      if last?.news is some(:reported(before)) {
+        for i, marker in read {
+          if marker == before[i] and rng.chance(0.8) { words[i] = "*" }
+        }
+      }
+    }
+
+    date = "{notice.date}"
+    days.get_or_insert(date, "").add("{date},{notice.sample},{words.join(" ")}\n")
+  }
+
+  var shuffled = days.values()
+  rng.shuffle(edit shuffled)
+  rows = shuffled.join("")
+  expect rows.has('*')
+  expect parse(heading + rows) == notices
+}
+
 test "a damaged file is refused, or else reads back" (position: u16, new_byte: u8?) {
-  var bytes = copy valid.bytes
+  text = valid + each("", "2027-01-25,Å1,1/2 *\n")
+  var bytes = copy text.bytes
   index = Int(position) % bytes.size
   if new_byte is some(byte) { bytes[index] = byte } else { bytes.truncate(index) }
   notices = parse(bytes.utf8_lossy()) catch _ { return }

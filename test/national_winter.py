@@ -27,6 +27,18 @@ with open("at_once.csv", "w") as file:
     for sample, result in reversed(results.items()):
         print(f"2027-06-01,{sample},{' '.join(result)}", file=file)
 
+# The same winter, with * for each marker that a revision left as it was.
+with open("reruns.csv", "w") as file:
+    print("date,sample,result", file=file)
+    last, stars = {}, 0
+    for date, sample, result in csv.reader(notices.splitlines()[1:]):
+        words = ["*" if last.get((sample, at)) == word else word for at, word in enumerate(result.split())]
+        last.update({(sample, at): word for at, word in enumerate(result.split())})
+        stars += words.count("*")
+        print(f"{date},{sample},{' '.join(words)}", file=file)
+
+assert stars > 5000 and run("notices --file reruns.csv") == notices
+
 with ThreadPoolExecutor() as pool:
     listing, comparison, doubts, at_once = pool.map(
         run, ["list --packs 70", "compare --packs 70", "doubts --packs 70", "list --file at_once.csv"]
