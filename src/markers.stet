@@ -29,8 +29,25 @@ fn parse_marker(word: Str) -> Marker? {
 
 fn parse_allele(digits: Str) -> Allele? { Allele.of(try digits.parse_digits(10)) }
 
-// Returns none if a `*` has nothing in `last` to stand for.
+// Each `*` has something to stand for, in a last result of this size.
+pub spec fn can_fill_in(entries: [Entry], last_size: Int) -> Bool {
+  every at, entry in entries { entry is not :kept or at < last_size }
+}
+
+// These are the markers that the entries give, with those of `last` where they have `*`.
+pub spec fn is_filled_in(markers: [Marker?], entries: [Entry], last: [Marker?]) -> Bool {
+  markers.size == entries.size and every at, entry in entries {
+    match entry {
+      :given(marker) => markers[at] == marker
+      :kept => at < last.size and markers[at] == last[at]
+    }
+  }
+}
+
 pub fn fill_in(entries: [Entry], last: [Marker?]) -> Markers? {
+  claim (result is not none) == can_fill_in(entries, last.size)
+  claim if result is some(filled) { is_filled_in(filled, entries, last) }
+
   var markers = Markers()
   for at, entry in entries {
     match entry {

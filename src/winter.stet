@@ -94,11 +94,67 @@ fn check_panel(rows: [Row]) {
   }
 }
 
+// The result that stands for a sample after these notices. No other sample's have a say.
+spec fn result_after(notices: [Notice], sample: Str) -> Markers? {
+  last = notices.last() else return none
+  if last.sample != sample { return result_after(notices[..notices.size - 1], sample) }
+  if last.news is :reported(read) { some(read) } else { none }
+}
+
+// The notice says what the row does, with the standing result's marker for each `*`.
+spec fn writes_out(notice: Notice, row: Row, standing: Markers?) -> Bool {
+  notice.date == row.date and notice.sample == row.sample and says(notice.news, row, standing)
+}
+
+spec fn says(news: News, row: Row, standing: Markers?) -> Bool {
+  match row.news {
+    :reported(entries) =>
+      news is :reported(read) and markers.is_filled_in(read, entries, standing else [])
+    :withdrawn => news is :withdrawn
+  }
+}
+
+// The number of markers in the sample's last row, unless it has none or that's a withdrawal.
+spec fn size_after(rows: [Row], sample: Str) -> Int? {
+  last = rows.last() else return none
+  if last.sample != sample { return size_after(rows[..rows.size - 1], sample) }
+  if last.news is :reported(entries) { some(entries.size) } else { none }
+}
+
+// A `*` or a withdrawal needs a result that stands.
+spec fn is_allowed(row: Row, standing_size: Int?) -> Bool {
+  match row.news {
+    :reported(entries) => markers.can_fill_in(entries, standing_size else 0)
+    :withdrawn => standing_size is not none
+  }
+}
+
 // Reads each row against the result that stands for its sample. A withdrawn result doesn't stand,
 // so no `*` can bring it back.
 fn to_notices(rows: [Row]) -> List<Notice> {
+  claim succeeds == every at, row in rows { is_allowed(row, size_after(rows[..at], row.sample)) }
+  claim if succeeds {
+    result.size == rows.size and every at, row in rows {
+      writes_out(result[at], row, result_after(result[..at], row.sample))
+    }
+  }
+
   var notices = List<Notice>(), standing = Map<Text, Markers>()
-  for row in rows {
+  for done, row in rows {
+    invariant notices.size == done
+    invariant every sample: Text { standing.get(sample) == result_after(notices, sample) }
+    invariant every sample: Text {
+      standing.get(sample)?.size == size_after(rows[..done], sample)
+    }
+
+    invariant every at in 0..done {
+      is_allowed(rows[at], size_after(rows[..at], rows[at].sample))
+    }
+
+    invariant every at in 0..done {
+      writes_out(notices[at], rows[at], result_after(notices[..at], rows[at].sample))
+    }
+
     news = news_of(row, standing.get(row.sample))
     match news {
       :reported(read) => standing[row.sample] = read
@@ -112,6 +168,9 @@ fn to_notices(rows: [Row]) -> List<Notice> {
 }
 
 fn news_of(row: Row, standing: Markers?) -> News {
+  claim succeeds == is_allowed(row, standing?.size)
+  claim if succeeds { says(result, row, standing) }
+
   match row.news {
     :reported(entries) => {
       read = markers.fill_in(entries, standing else []) else {
