@@ -131,7 +131,7 @@ spec fn is_allowed(row: Row, standing_size: Int?) -> Bool {
 
 // Reads each row against the result that stands for its sample. A withdrawn result doesn't stand,
 // so no `*` can bring it back.
-fn to_notices(rows: [Row]) -> List<Notice> {
+fn to_notices(take rows: List<Row>) -> List<Notice> {
   claim succeeds == every at, row in rows { is_allowed(row, size_after(rows[..at], row.sample)) }
   claim if succeeds {
     result.size == rows.size and every at, row in rows {
@@ -140,19 +140,19 @@ fn to_notices(rows: [Row]) -> List<Notice> {
   }
 
   var notices = List<Notice>(), standing = Map<Text, Markers>()
-  for done, row in rows {
+  for done, row in take rows {
     invariant notices.size == done
     invariant every sample: Text { standing.get(sample) == result_after(notices, sample) }
     invariant every sample: Text {
-      standing.get(sample)?.size == size_after(rows[..done], sample)
+      standing.get(sample)?.size == size_after((old rows)[..done], sample)
     }
 
     invariant every at in 0..done {
-      is_allowed(rows[at], size_after(rows[..at], rows[at].sample))
+      is_allowed((old rows)[at], size_after((old rows)[..at], (old rows)[at].sample))
     }
 
     invariant every at in 0..done {
-      writes_out(notices[at], rows[at], result_after(notices[..at], rows[at].sample))
+      writes_out(notices[at], (old rows)[at], result_after(notices[..at], (old rows)[at].sample))
     }
 
     news = news_of(row, standing.get(row.sample))
