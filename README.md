@@ -41,6 +41,16 @@ each as two allele lengths, or `-` if it couldn't be read. It replaces the sampl
     2026-11-02,bog,120/124 98/98 141/145 202/206 88/92 160/160 - -
     2027-01-04,bog,withdrawn
 
+**To enter a rerun,** give the markers that came back, and write `*` for each of the others:
+
+    2026-11-02,bog,120/124 98/98 141/145 202/206 88/92 160/160 - -
+    2027-01-25,bog,* * * * * * 131/135 *
+
+Now bog has its first six markers and the seventh, and the eighth is still unread. A `*` stands for
+that marker in the sample's last result, by date and then by the file's order. Don't write `-` for a
+marker that wasn't run, since that wipes it. A `*` is a mistake in a sample's first result, and in
+its first after a withdrawal. `tmp/main notices --file FILE` prints the rows filled in.
+
 **Date each notice by the day that it arrived.** Nothing is saved between runs, so labels only last
 from run to run if new rows have later dates than those that have been run. Otherwise W2 may be
 another wolf in the next run, with no warning.
@@ -98,8 +108,13 @@ one that it doesn't conflict with.
 
 ## What's proved
 
-These hold of the new register, whatever verdicts Python gives (src/rules.stet has the terms). They
-say nothing of a run that stops with a panic, as it would if Python's answer had the wrong shape.
+**Filling in `*`**, for both registers, once the rows have been read and put in order
+- Each row becomes one notice, with its date, its sample and every marker that it gives, even `-`.
+- Each `*` becomes that marker of the same sample's last result, and never of a withdrawn one.
+- This step refuses the file just when a `*` or a withdrawal has no standing result to refer to.
+
+The rest hold of the new register, whatever verdicts Python gives (src/rules.stet has the terms).
+They say nothing of a run that stops with a panic, as it would if Python's answer had the wrong shape.
 
 **Results and verdicts**
 - The register takes every notice that it's given, and holds the last one about each sample.
@@ -161,6 +176,8 @@ say nothing of a run that stops with a panic, as it would if Python's answer had
   just which samples and markers are asked for. The whole report is compared with a plain version's.
 - That the order of arrival changes nothing in the doubts but the labels.
 - Feeding the old register, and turning the wolves into lists of names for the matchup.
+- That a file with `*` gives the same notices as that file written out. The commands see nothing
+  else of it. The proofs leave out reading each row, and sorting the rows by date and file order.
 - Reading files, inventing winters, and that the reports print all of this faithfully.
 
 The random tests use winters of up to 40 samples that are made to be ambiguous, and invented ones of
