@@ -108,51 +108,60 @@ one that it doesn't conflict with.
 
 ## What's proved
 
+Reading the file and printing the reports are only tested, and the next section has more. The proofs
+say nothing of a run that stops with a panic, as it would if Python's answer had the wrong shape.
+
 **Filling in `*`**, for both registers, once the rows have been read and put in order
 - Each row becomes one notice, with its date, its sample and every marker that it gives, even `-`.
 - Each `*` becomes that marker of the same sample's last result, and never of a withdrawn one.
 - This step refuses the file just when a `*` or a withdrawal has no standing result to refer to.
 
-The rest hold of the new register, whatever verdicts Python gives (src/rules.stet has the terms).
-They say nothing of a run that stops with a panic, as it would if Python's answer had the wrong shape.
+The rest is about the new register. A *verdict* is Python's answer on whether two samples match,
+conflict or do neither. The proofs take Python's word for that, and its comparison is only tested.
 
 **Results and verdicts**
-- The register takes every notice that it's given, and holds the last one about each sample.
-- No verdict is stale. For any two standing samples, it has a verdict that Python gave on their
-  latest results, and a withdrawn sample matches nothing.
+- The register takes every notice that it's given, and holds the last one about each sample. A
+  sample *stands* unless that notice withdrew it.
+- No verdict is stale. Any two standing samples are judged by a verdict on their latest results, and
+  a withdrawn sample matches nothing.
 
-**Wolves**
+**Wolves** (src/rules.stet has the terms)
 - No sample is in two wolves, and no wolf holds two samples that conflict.
 - No wolf holds a sample that fits another wolf.
 - Every wolf has a sample, and a chain of matches inside it links each of its samples to the others.
-- Two wolves with a match between them also have a conflict between them.
-- No wolf holds a sample that was withdrawn, or has too few markers to match itself. Any other sample
-  is only left out if it fits two distinct wolves, or if placing it would leave some sample fitting two.
+- Matching samples are only in different wolves if those wolves conflict.
+- No wolf holds a sample that was withdrawn, or has too few markers. Any other sample is only left
+  out if it fits two wolves that conflict, or is tangled. A tangle can leave a wolf uncounted.
 - A sample is listed as unresolved if it stands and is in no wolf, and only then.
 - Each day's wolves are grouped afresh, with no regard to yesterday's, and the grouping always ends.
 
-**Labels**
+**Labels**, within one run. Nothing is proved of a label from one run to the next.
+
+At each regrouping, a wolf is *replaced* by the wolves that hold its samples, or if none does, by
+those that its samples fit. If there are none of those either, its label may lead to no wolf.
 - No two wolves have the same label, and a retired label is never used again.
 - A label that's in use leads to its own wolf alone.
 - A retired label always leads to the wolves that now hold the samples that it last had.
-- At each regrouping, a label that led to a wolf goes on to lead to all the wolves that replace it.
-  One that led to a retired wolf also leads to those that hold its last samples. It leads to no others.
-- A wolf has the oldest label of those that it alone replaces, or else a new one.
-- Each retirement is recorded with just the wolves that replaced that one.
+- When a wolf is replaced, every label that led to it leads to all the wolves that replace it. If
+  it's retired, they also lead to any wolf that later holds one of its last samples. A label reaches
+  a wolf in no other way.
+- A wolf that's replaced by just one passes its label on, and in a merge the oldest label stays. Any
+  other wolf gets a new label.
+- Each retirement is recorded with just the wolves that replaced the retired one.
 
-**The matchup**
-- It has each animal that it's given exactly once. An old and a new animal are matched up if a chain
-  of shared samples links them, and only then.
-- The differences of the matches that aren't one to one add up to the difference in head counts.
+**Matching up the two registers' animals**
+- Each animal that the matchup is given appears in it exactly once. An old and a new animal are
+  matched up if a chain of shared samples links them, and only then.
+- Where animals don't match one to one, the differences add up to the difference in head counts.
 
-**The doubts** (src/profile.stet has the terms)
+**The doubts** (src/profile.stet has the terms). The range itself is only tested.
 - Each wolf is either firm or doubtful, and is judged by its samples' standing results.
-- Any two firm wolves are well apart. A doubtful wolf may be at least one firm wolf, and is given
-  with just those that it isn't well apart from.
-- For each of those, the lab is asked for a sample of one wolf or the other. This alone assumes
-  something of Python: that results which differ nowhere don't conflict, and that they match if one
-  is complete and the other has enough markers.
-- A withdrawn sample is never asked for. No sample is asked for twice, or with no markers.
+- Any two firm wolves are well apart. Each doubtful wolf is listed with just the firm wolves that it
+  isn't well apart from, and there's at least one.
+- For each such pair, the lab is asked for a sample of one wolf or the other. That it's asked for the
+  right markers is only tested. This proof assumes two things of Python: results that differ nowhere
+  don't conflict, and they match if one is complete and the other has enough markers.
+- A withdrawn sample is never asked for. No report asks for a sample twice, or with no markers.
 - The strays are just the standing samples that have a marker and conflict with every wolf, and none
   is in a wolf. Any two extra ones conflict, and each of the rest names an extra one that it doesn't
   conflict with.
