@@ -512,3 +512,26 @@ test "a row with * still needs every marker" with scenarios {
     "line 3: expected 8 markers as above, but found 7",
   )
 }
+
+test "two samples that may have lost the same allele don't make a firm wolf" with scenarios {
+  expect_doubts(
+    """
+      2026-11-01,a1,1/1 1/1 1/1 1/1 1/1 1/1 1/1 1/2
+      2026-11-02,a2,1/1 1/1 1/1 1/1 1/1 1/1 1/1 1/2
+      2026-11-03,b1,1/1 1/1 1/1 1/1 1/1 1/1 1/1 1/1
+      2026-11-04,b2,1/1 1/1 1/1 1/1 1/1 1/1 1/1 1/1
+      """,
+    """
+      The register counts 2 wolves. The doubts allow 1 to 2.
+
+      1 doubtful wolf
+        W2  may be W1 (marker 8)
+
+      0 stray samples
+
+      2 samples to run again
+        b1  marker 8
+        b2  marker 8
+      """,
+  )
+}
