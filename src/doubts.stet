@@ -65,6 +65,13 @@ pub fn assess(register: Register) -> Doubts {
     every second in result.firm { first == second or well_apart(first, second) }
   }
 
+  // A few lost alleles never make two firm wolves of one animal.
+  claim every first in result.firm {
+    every second in result.firm {
+      first == second or not profile.differ_only_by_losses(first, second)
+    }
+  }
+
   // A doubtful wolf may be some firm one, and is listed with just those that it may be.
   claim every each in result.doubtful {
     not each.may_be.is_empty() and every other: Profile {

@@ -1,4 +1,7 @@
-import ./helpers { notices }
+import random
+import ./helpers { day, notices }
+import ./markers { Marker, Markers }
+import ./winter { Notice }
 
 fn after(words: Str) -> Doubts { assess(Register.after(notices(words))) }
 
@@ -30,4 +33,24 @@ test "a stray is extra if it only agrees with one that isn't" {
   found = after("a:111---- b:-11---- c:2------")
   expect found.strays.map(stray => stray.same_as) == [none, 0, none]
   expect (found.fewest(), found.most()) == (0, 2)
+}
+
+fn on_one_day(results: [Markers]) -> List<Notice> {
+  List.filled_by(results.size, at => {
+    Notice { date: day(0), sample: "s{at}", news: :reported(results[at]) }
+  })
+}
+
+test "one animal is one firm wolf, if up to three alleles are each lost once or twice" (seed: u64) {
+  var rng = random.new(seed)
+  truth: Markers = List.filled(8, some(Marker { first: 1, second: 2 }))
+  var results = List.filled(rng.between(2, 8), truth)
+  for at in 0..rng.between(1, 3) {
+    left = rng.between(1, 2)
+    for _ in 0..2 {
+      results[rng.below(results.size)][at] = Marker { first: left, second: left }
+    }
+  }
+
+  expect assess(Register.after(on_one_day(results))).fewest() == 1
 }

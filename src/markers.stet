@@ -81,6 +81,15 @@ pub spec fn disagree(first: Markers, second: Markers, number: Int) -> Bool {
     and ours != theirs
 }
 
+// The first has one allele twice at this marker, and the second has that allele and another.
+pub spec fn has_half_of(first: Markers, second: Markers, number: Int) -> Bool {
+  alleles(first, number) is some((a, b))
+    and alleles(second, number) is some((c, d))
+    and a == b
+    and c != d
+    and (a == c or a == d)
+}
+
 pub spec fn is_complete(markers: Markers) -> Bool {
   every number in 1..=markers.size { alleles(markers, number) is not none }
 }

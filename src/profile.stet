@@ -30,8 +30,36 @@ pub spec fn differ(first: Profile, second: Profile, number: Int) -> Bool {
   }
 }
 
-spec fn is_borne_out(wolf: Profile, number: Int) -> Bool {
-  wolf.results.count(each => markers.alleles(each.markers, number) is not none) >= 2
+spec fn count_readings(wolf: Profile, number: Int) -> Int {
+  wolf.results.count(each => markers.alleles(each.markers, number) is not none)
+}
+
+spec fn is_borne_out(wolf: Profile, number: Int) -> Bool { count_readings(wolf, number) >= 2 }
+
+// The wolf has half of the other's marker, in too few samples to be sure that there's no more.
+pub spec fn may_have_lost(wolf: Profile, other: Profile, number: Int) -> Bool {
+  count_readings(wolf, number) < 3 and any ours in wolf.results {
+    any theirs in other.results { markers.has_half_of(ours.markers, theirs.markers, number) }
+  }
+}
+
+spec fn differ_at_four(first: Profile, second: Profile) -> Bool {
+  opaque
+
+  any numbers: List<Int> {
+    numbers.size >= 4
+      and numbers.all_distinct(number => number)
+      and every number in numbers { differ(first, second, number) }
+  }
+}
+
+// They differ at three markers at most, and one or the other may have lost an allele at each.
+pub spec fn differ_only_by_losses(first: Profile, second: Profile) -> Bool {
+  not differ_at_four(first, second) and every number: Int {
+    if differ(first, second, number) {
+      may_have_lost(first, second, number) or may_have_lost(second, first, number)
+    }
+  }
 }
 
 // They differ at two markers, or at one that at least two samples of each have.
