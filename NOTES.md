@@ -29,6 +29,8 @@
     its markers written out.
 14. A marker that a row gives, as alleles or as `-`, is never changed by an earlier row, and no row
     takes a marker from another sample.
+15. Wolves that differ at three markers at most, each where one may have lost an allele, are never
+    both firm.
 
 ## Other rules
 - The new register takes a day's notices together, so a result that's replaced on the same day never

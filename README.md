@@ -85,14 +85,20 @@ without some sample fitting two wolves. The register then looks for an order tha
 
 The range runs from the number of firm wolves to the number of all wolves plus the extra strays. If
 those are equal, the report says "The count isn't in doubt." **The range is no guarantee:** a wolf
-may leave no sample, and a wrong result may not have been caught yet.
+may leave no sample, and a wrong result may not have been caught yet. Three samples can lose the same
+allele, and can then make a firm wolf that doesn't exist.
 
 **Doubtful wolves.** Markers are numbered from 1, and a wolf's *profile* combines its samples'
-markers. Two wolves are *well apart* if their profiles differ at two markers or more, or at one that
-at least two samples of each have. Wolves are taken with the most samples first, then the fullest
-profile, then by their first sample's name. One is *firm* if it's well apart from every firm wolf
-before it. Otherwise it's *doubtful*, and is listed with each firm wolf that it isn't well apart
-from, and the marker at which they differ.
+markers. Where one wolf has the same allele twice, and another has that allele and a different one,
+the first *may have lost an allele*, unless three or more of its samples have that marker. Any other
+difference is *clear*. Two wolves are *well apart* if their profiles have:
+- four differences or more, of any kind, or
+- two clear ones, or
+- one clear one, at a marker that at least two samples of each have.
+
+Wolves are taken with the most samples first, then the fullest profile, then by their first sample's
+name. One is *firm* if it's well apart from every firm wolf before it. Otherwise it's *doubtful*, and
+is listed with each firm wolf that it isn't well apart from, and every marker at which they differ.
 
 **Strays.** A *stray* is an unresolved sample that has a marker, and conflicts with a sample of every
 wolf. They're taken with the most complete first, then by name. One that conflicts with every extra
@@ -101,7 +107,7 @@ one that it doesn't conflict with.
 
 **Samples to run again.** Each is listed once, with all of the markers that are wanted:
 - Where a doubtful and a firm wolf differ at a marker, any sample that's the only one of its wolf to
-  have that marker.
+  have that marker, and every sample that has it in a wolf that may have lost an allele there.
 - Where they don't differ, the doubtful wolf's most complete sample, for the markers that it lacks.
 - A sample that fits several wolves, for the markers at which their profiles differ.
 - Every stray, for the markers that it lacks.
@@ -157,7 +163,8 @@ those that its samples fit. If there are none of those either, its label may lea
 **The doubts** (src/profile.stet has the terms). The range itself is only tested.
 - Each wolf is either firm or doubtful, and is judged by its samples' standing results.
 - Any two firm wolves are well apart. Each doubtful wolf is listed with just the firm wolves that it
-  isn't well apart from, and there's at least one.
+  isn't well apart from, and there's at least one. Wolves that differ at three markers at most, each
+  where one may have lost an allele, are never both firm.
 - For each such pair, the lab is asked for a sample of one wolf or the other. That it's asked for the
   right markers is only tested. This proof assumes two things of Python: results that differ nowhere
   don't conflict, and they match if one is complete and the other has enough markers.

@@ -98,6 +98,11 @@ pub fn assess(register: Register) -> Doubts {
   wolves = profile.ranked(register)
   firm = keep_apart(wolves, (wolf, earlier) => wolf.is_well_apart(earlier))
   doubtful = doubtful_wolves(wolves, firm)
+  prove every first in firm {
+    every second in firm { well_apart(first, second) == well_apart(second, first) }
+  } by {
+    profile.apart_either_way(first, second)
+  }
 
   // A wolf is only passed over for being close to a firm one.
   prove every each in doubtful {
@@ -319,14 +324,22 @@ fn to_settle(doubtful: Profile, firm: Profile) -> List<Request> {
   claim well_apart(doubtful, firm) or has_nothing_to_run(doubtful, firm) or not result.is_empty()
   claim every request in result { is_about(request, doubtful) or is_about(request, firm) }
 
-  number = doubtful.differences(firm).first() else return to_complete(doubtful.most_complete())
-  lone_reading(doubtful, number) + lone_reading(firm, number)
+  differences = doubtful.differences(firm)
+  if differences.is_empty() { return to_complete(doubtful.most_complete()) }
+  differences.flat_map(number => {
+    weak_readings(doubtful, firm, number) + weak_readings(firm, doubtful, number)
+  })
 }
 
-// The sample that has this marker, if no other of the wolf's samples bears it out.
-fn lone_reading(wolf: Profile, number: Int) -> List<Request> {
-  [only] = wolf.readings(number) else return []
-  [Request { sample: only.sample, number }]
+// The wolf's readings of this marker, if nothing bears them out or they may have lost an allele.
+fn weak_readings(wolf: Profile, other: Profile, number: Int) -> List<Request> {
+  claim every request in result { is_about(request, wolf) }
+  claim if differ(wolf, other, number) and result.is_empty() {
+    profile.is_borne_out(wolf, number) and not profile.may_have_lost(wolf, other, number)
+  }
+
+  if wolf.is_borne_out_at(number) and not wolf.may_have_lost_at(other, number) { return [] }
+  wolf.readings(number).map(each => Request { sample: each.sample, number })
 }
 
 // The markers that would choose between the wolves that a sample fits, if it fits several.

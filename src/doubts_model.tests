@@ -28,8 +28,21 @@ fn having(results: Results, wolf: Wolf, at: Int) -> List<Text> {
   wolf.samples.filter(name => results[name][at] is not none)
 }
 
+// The two wolves differ at this marker.
+fn may_have_lost(results: Results, wolf: Wolf, other: Wolf, at: Int) -> Bool {
+  wolf.profile[at] is some(ours)
+    and other.profile[at] is some(theirs)
+    and ours.first == ours.second
+    and [theirs.first, theirs.second].has(ours.first)
+    and having(results, wolf, at).size < 3
+}
+
 fn are_well_apart(results: Results, first: Wolf, second: Wolf) -> Bool {
-  differing(first, second).size >= 2 or differing(first, second).any(at => {
+  counted = differing(first, second).filter(at => {
+    not may_have_lost(results, first, second, at) and not may_have_lost(results, second, first, at)
+  })
+
+  differing(first, second).size >= 4 or counted.size >= 2 or counted.any(at => {
     having(results, first, at).size >= 2 and having(results, second, at).size >= 2
   })
 }
@@ -75,8 +88,11 @@ pub fn expected_report(register: Register, all: [Notice]) -> Text {
     doubtful.push((wolf.label, "may be {choices.join(" or ")}"))
     for other in may_be {
       for at in differing(wolf, other) {
-        for side in [wolf, other] {
+        for (side, opposite) in [(wolf, other), (other, wolf)] {
           if having(results, side, at) is [only] { asked[only].add(at) }
+          if may_have_lost(results, side, opposite, at) {
+            for name in having(results, side, at) { asked[name].add(at) }
+          }
         }
       }
 

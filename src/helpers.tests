@@ -1,15 +1,20 @@
 import random { Rng }
 import time
-import ./markers { Markers }
+import ./markers { Marker, Markers }
 import ./winter { News, Notice }
 
 pub fn day(number: Int) -> time.Date {
   time.Date.of(2026, 11, 1)?.plus_days(number) else panic("that's a date")
 }
 
-// Each character is a marker, which is a digit for its two alleles or else `-`.
+// Each character is a marker. A digit has that allele twice, `x` is 1/2, `y` is 2/3 and `-` is
+// unread.
 pub fn panel(digits: Str) -> Markers {
-  digits.bytes.map(c => c.to_digit(10).map(n => markers.Marker { first: n, second: n }))
+  digits.bytes.map(c => match c {
+    'x' => some(Marker { first: 1, second: 2 })
+    'y' => some(Marker { first: 2, second: 3 })
+    else => c.to_digit(10).map(n => Marker { first: n, second: n })
+  })
 }
 
 // Makes one notice a day from words such as `a:111111-`. A word with no markers withdraws a sample.
@@ -61,6 +66,9 @@ pub fn tangled_winter(seed: u64) -> List<Notice> { busy_winter(seed, partial_rea
 // The same, but the wolves are near twins, and many samples are poor or have a marker misread.
 pub fn doubtful_winter(seed: u64) -> List<Notice> { busy_winter(seed, poor_reading) }
 
+// The same, but the wolves share alleles, and the lab often loses one of a marker's two.
+pub fn thawed_winter(seed: u64) -> List<Notice> { busy_winter(seed, thawed_reading) }
+
 fn busy_winter(seed: u64, reading: fn(edit Rng) -> Markers) -> List<Notice> {
   var rng = random.new(seed), all = List<Notice>(), standing = Set<Text>(), days = 0
   for _ in 0..120 {
@@ -97,4 +105,14 @@ fn poor_reading(edit rng: Rng) -> Markers {
   })
 
   panel(digits.join(""))
+}
+
+fn thawed_reading(edit rng: Rng) -> Markers {
+  wolves = ["xxxx1111", "xxxx111x", "xxxy1111", "yyxx1111", "22xx11xx"]
+  panel(wolves[rng.below(wolves.size)]).map(whole => {
+    marker = try whole
+    if rng.chance(0.12) { return none }
+    left = if rng.chance(0.8) { marker.first } else { marker.second }
+    some(if rng.chance(0.12) { Marker { first: left, second: left } } else { marker })
+  })
 }

@@ -186,17 +186,19 @@ test "doubts asks for the one reading in each wolf that tells two apart" with sc
     () => expect_output(
       "doubts --file small.csv",
       """
-        The register counts 4 wolves. The doubts allow 3 to 4.
+        The register counts 4 wolves. The doubts allow 2 to 4.
 
-        1 doubtful wolf
+        2 doubtful wolves
           W5  may be W4 (marker 7)
+          W7  may be W4 (markers 7 8)
 
         0 stray samples
 
-        3 samples to run again
+        4 samples to run again
           bog    markers 7 8
-          lake   marker 7
+          lake   markers 7 8
           ridge  marker 7
+          trail  markers 7 8
         """,
     )
   )
@@ -225,7 +227,8 @@ test "doubts asks for what a doubtful wolf lacks, if it doesn't differ from a fi
   )
 }
 
-test "doubts doesn't ask for a reading that another sample bears out" with scenarios {
+test "doubts only asks for a reading that's borne out if it may have lost an allele"
+    with scenarios {
   expect_doubts(
     """
       2026-11-01,a1,100/100 120/120 140/140 160/160 180/180 200/200 220/220 240/240
@@ -240,15 +243,18 @@ test "doubts doesn't ask for a reading that another sample bears out" with scena
       2026-11-10,d2,100/108 - 140/148 160/168 180/188 200/208 220/228 240/252
       """,
     """
-      The register counts 5 wolves. The doubts allow 3 to 5.
+      The register counts 5 wolves. The doubts allow 2 to 5.
 
-      2 doubtful wolves
+      3 doubtful wolves
+        W2  may be W1 (marker 8)
         W3  may be W1 (marker 3)
         W4  may be W5 (marker 8)
 
       0 stray samples
 
-      4 samples to run again
+      6 samples to run again
+        a1   markers 3 8
+        a2   markers 3 8
         c1   marker 8
         c2   marker 8
         c3   marker 8
@@ -266,16 +272,19 @@ test "doubts lists a sample once, and takes its alleles in either order" with sc
       2026-11-04,west2,100/100 120/120 140/140 160/160 180/180 200/200 220/220 240/240
       """,
     """
-      The register counts 3 wolves. The doubts allow 2 to 3.
+      The register counts 3 wolves. The doubts allow 1 to 3.
 
-      1 doubtful wolf
-        W1  may be W2 (marker 7) or W3 (marker 8)
+      2 doubtful wolves
+        W1  may be W3 (marker 8)
+        W2  may be W3 (markers 7 8)
 
       0 stray samples
 
-      2 samples to run again
-        east  marker 7
-        mid   markers 7 8
+      4 samples to run again
+        east   markers 7 8
+        mid    marker 8
+        west   markers 7 8
+        west2  markers 7 8
       """,
   )
 }
@@ -343,15 +352,20 @@ test "doubts asks for the markers that would place a sample that fits several wo
       2026-11-05,moor,100/100 120/120 140/140 160/160 180/180 200/200 220/220 240/240 - -
       """,
     """
-      The register counts 3 wolves. The count isn't in doubt.
+      The register counts 3 wolves. The doubts allow 1 to 3.
 
-      0 doubtful wolves
+      2 doubtful wolves
+        W2  may be W1 (markers 7 8)
+        W3  may be W1 (markers 9 10)
 
       0 stray samples
 
-      2 samples to run again
+      5 samples to run again
         fen   markers 7 8 9 10
         moor  markers 9 10
+        p     markers 7 8 9 10
+        q     markers 7 8
+        r     markers 9 10
       """,
   )
 }

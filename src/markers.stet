@@ -116,6 +116,15 @@ pub fn differ_at(first: Markers, second: Markers, number: Int) -> Bool {
   ours != theirs and ours != Marker { first: theirs.second, second: theirs.first }
 }
 
+// The first result has what would be left of the second's marker, if one of its alleles were lost.
+pub fn is_half_at(first: Markers, second: Markers, number: Int) -> Bool {
+  claim result == has_half_of(first, second, number)
+
+  ours = with_number(first, number) else return false
+  theirs = with_number(second, number) else return false
+  ours.first == ours.second and (ours.first == theirs.first) != (ours.first == theirs.second)
+}
+
 expect parse("120/124  - *") == [:given(Marker { first: 120, second: 124 }), :given(none), :kept]
 expect fill_in(parse("1/2 - 3/3"), []).map(markers => count_read(markers)) == 2
 

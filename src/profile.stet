@@ -1,4 +1,6 @@
 // A wolf's profile, which combines its samples' markers, and what tells two profiles apart.
+part profile_lemmas
+
 import ./evidence { Sample }
 import ./ledger { Ledger, Standing }
 import ./markers
@@ -34,7 +36,7 @@ spec fn count_readings(wolf: Profile, number: Int) -> Int {
   wolf.results.count(each => markers.alleles(each.markers, number) is not none)
 }
 
-spec fn is_borne_out(wolf: Profile, number: Int) -> Bool { count_readings(wolf, number) >= 2 }
+pub spec fn is_borne_out(wolf: Profile, number: Int) -> Bool { count_readings(wolf, number) >= 2 }
 
 // The wolf has half of the other's marker, in too few samples to be sure that there's no more.
 pub spec fn may_have_lost(wolf: Profile, other: Profile, number: Int) -> Bool {
@@ -62,11 +64,18 @@ pub spec fn differ_only_by_losses(first: Profile, second: Profile) -> Bool {
   }
 }
 
-// They differ at two markers, or at one that at least two samples of each have.
+// They differ at this marker, and no lost allele could explain it.
+pub spec fn clearly_differ(first: Profile, second: Profile, number: Int) -> Bool {
+  differ(first, second, number)
+    and not may_have_lost(first, second, number)
+    and not may_have_lost(second, first, number)
+}
+
+// They differ at four markers, or clearly at two, or clearly at one that's borne out in each.
 pub spec fn well_apart(first: Profile, second: Profile) -> Bool {
-  any number: Int {
-    differ(first, second, number)
-      and ((any another: Int { another != number and differ(first, second, another) })
+  differ_at_four(first, second) or any number: Int {
+    clearly_differ(first, second, number)
+      and ((any another: Int { another != number and clearly_differ(first, second, another) })
         or (is_borne_out(first, number) and is_borne_out(second, number)))
   }
 }
@@ -116,7 +125,7 @@ fn Profile.numbers(self) -> List<Int> { markers.numbers(@most_complete().markers
 
 // The results that have this marker.
 pub fn Profile.readings(self, number: Int) -> List<Standing> {
-  claim (result.size >= 2) == is_borne_out(self, number)
+  claim result.size == count_readings(self, number)
   claim every each: Standing {
     result.has(each) == (@results.has(each) and markers.alleles(each.markers, number) is not none)
   }
@@ -148,19 +157,48 @@ pub fn any_differ_at(profiles: [Profile], number: Int) -> Bool {
 pub fn Profile.differences(self, other: Profile) -> List<Int> {
   claim every number: Int { result.has(number) == differ(self, other, number) }
   claim result.all_distinct(number => number)
+  claim (result.size >= 4) == differ_at_four(self, other)
 
-  @numbers().filter(number => @differs_at(other, number))
+  found = @numbers().filter(number => @differs_at(other, number))
+  proof counting_finds_four(self, other, found)
+  found
 }
 
-// No one wrong reading could be all that tells these two wolves apart.
+pub fn Profile.is_borne_out_at(self, number: Int) -> Bool {
+  claim result == is_borne_out(self, number)
+
+  @readings(number).size >= 2
+}
+
+pub fn Profile.may_have_lost_at(self, other: Profile, number: Int) -> Bool {
+  claim result == may_have_lost(self, other, number)
+
+  @readings(number).size < 3 and @results.any(ours => {
+    other.results.any(theirs => markers.is_half_at(ours.markers, theirs.markers, number))
+  })
+}
+
+fn Profile.clear_differences(self, other: Profile) -> List<Int> {
+  claim every number: Int { result.has(number) == clearly_differ(self, other, number) }
+  claim result.all_distinct(number => number)
+
+  @differences(other).filter(number => {
+    not @may_have_lost_at(other, number) and not other.may_have_lost_at(self, number)
+  })
+}
+
+// It would take more than one wrong reading, or a few lost alleles, to make these two of one wolf.
 pub fn Profile.is_well_apart(self, other: Profile) -> Bool {
   claim result == well_apart(self, other)
 
-  match @differences(other) {
+  if @differences(other).size >= 4 { return true }
+  match @clear_differences(other) {
     [] => false
-    [number] => @readings(number).size >= 2 and other.readings(number).size >= 2
+    [number] => @is_borne_out_at(number) and other.is_borne_out_at(number)
     [first, second, ..] => {
-      prove first != second and differ(self, other, first) and differ(self, other, second)
+      prove first != second
+        and clearly_differ(self, other, first)
+        and clearly_differ(self, other, second)
       true
     }
   }

@@ -25,12 +25,24 @@ fn are_well_apart(words: Str) -> Bool {
 }
 
 test are_well_apart {
-  "a:111111---- b:----111111"                   => false
-  "a:1111111 b:1111122"                         => true
-  "a:1111111 b:1111112"                         => false
-  "a:1111111 b:1111111 c:1111112"               => false
-  "a:1111111 b:1111111 c:1111112 d:1111112"     => true
+  "a:111111---- b:----111111"                         => false
+  "a:1111111 b:1111122"                               => true
+  "a:1111111 b:1111112"                               => false
+  "a:1111111 b:1111111 c:1111112"                     => false
+  "a:1111111 b:1111111 c:1111112 d:1111112"           => true
 
   // Each wolf has two samples, but b lacks the marker that tells them apart.
-  "a:11111111 b:-11111-1 c:1111112- d:1111112-" => false
+  "a:11111111 b:-11111-1 c:1111112- d:1111112-"       => false
+
+  // 1/1 or 2/2 may be half of x, until three samples have it. 3/3 can't be.
+  "a:111111x b:111111x c:1111112 d:1111112"           => false
+  "a:111111x b:111111x c:1111113 d:1111113"           => true
+  "a:111111x b:111111x c:1111111 d:1111111 e:1111111" => true
+  "a:111111x c:1111111 d:1111111 e:1111111"           => false
+
+  // Such markers don't count, unless the wolves differ at four in all.
+  "a:1111xx1 b:111111x"                               => false
+  "a:1111xx1 b:1111112"                               => false
+  "a:1111x11 b:1111122"                               => true
+  "a:111xxx1 b:111111x"                               => true
 }

@@ -1,7 +1,7 @@
 import random
 import ./doubts_model
 import ./evidence { Group }
-import ./helpers { day, doubtful_winter, final_results, notices, tangled_winter }
+import ./helpers { day, doubtful_winter, final_results, notices, tangled_winter, thawed_winter }
 import ./legacy { Animal }
 import ./winter { Notice }
 
@@ -220,7 +220,7 @@ test "with no wolves, every standing sample that has a marker is a stray" {
 
 test "the doubts are as a plain version has them, on every day of a hard winter" (seed: u64) {
   set_time_limit(120s)
-  for all in [doubtful_winter(seed), tangled_winter(seed)] {
+  for all in [doubtful_winter(seed), tangled_winter(seed), thawed_winter(seed)] {
     var register = Register.new(), done = 0
     for today in all.chunks_by(notice => notice.date) {
       register.receive_days(today)
@@ -254,7 +254,7 @@ fn unlabeled_doubts(register: Register) -> List<List<Text>> {
 test "apart from the labels, only the results that stand decide the doubts" (seed: u64) {
   set_time_limit(120s)
   var rng = random.new(seed)
-  for all in [doubtful_winter(seed), tangled_winter(seed)] {
+  for all in [doubtful_winter(seed), tangled_winter(seed), thawed_winter(seed)] {
     var standing = final_results(all)
       .map((sample, read) => { Notice { date: day(0), sample, news: :reported(read) } })
 

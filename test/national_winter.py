@@ -95,9 +95,14 @@ def readings(wolf):
     return [[each for each in column if each != "-"] for column in zip(*(results[s] for s in wolves[wolf]))]
 
 
+def may_have_lost(ours, theirs):
+    return len(ours) < 3 and set(ours[0].split("/")) < set(theirs[0].split("/"))
+
+
 def are_well_apart(first, second):
     differing = [(a, b) for a, b in zip(profiles[first], profiles[second]) if a and b and a[0] != b[0]]
-    return len(differing) >= 2 or any(len(a) >= 2 and len(b) >= 2 for a, b in differing)
+    clear = [(a, b) for a, b in differing if not may_have_lost(a, b) and not may_have_lost(b, a)]
+    return len(differing) >= 4 or len(clear) >= 2 or any(len(a) >= 2 and len(b) >= 2 for a, b in clear)
 
 
 # Firm wolves are well apart, and each of the others is listed with all the firm ones that it may be.

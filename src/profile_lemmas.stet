@@ -1,0 +1,26 @@
+// Why counting differences, from either wolf's side, says whether two are well apart.
+part of profile
+
+proof fn counting_finds_four(first: Profile, second: Profile, found: List<Int>) {
+  require every number: Int { found.has(number) == differ(first, second, number) }
+  require found.all_distinct(number => number)
+  claim (found.size >= 4) == differ_at_four(first, second)
+
+  prove every numbers: List<Int> {
+    if numbers.all_distinct(number => number) and every number in numbers { found.has(number) } {
+      numbers.size <= found.size
+    }
+  } by {
+    pigeonhole(numbers, number => number, found)
+  }
+}
+
+pub proof fn apart_either_way(first: Profile, second: Profile) {
+  claim well_apart(first, second) == well_apart(second, first)
+
+  prove every number: Int {
+    differ(first, second, number) == differ(second, first, number)
+  }
+
+  prove differ_at_four(first, second) == differ_at_four(second, first)
+}
