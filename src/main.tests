@@ -549,3 +549,27 @@ test "two samples that may have lost the same allele don't make a firm wolf" wit
       """,
   )
 }
+
+test "doubts asks for poor samples that agree with a wolf, but not for blank ones" with scenarios {
+  expect_doubts(
+    """
+      2026-11-01,a,100/100 120/120 140/140 160/160 180/180 200/200 - -
+      2026-11-02,x,100/100 120/120 140/140 - - - 220/220 240/240
+      2026-11-03,y,100/100 120/120 140/140 - - - 224/224 244/244
+      2026-11-04,blank,- - - - - - - -
+      2026-11-05,gone,100/100 - - - - - - -
+      2026-11-06,gone,withdrawn
+      """,
+    """
+      The register counts 1 wolf. Poor samples may hide more.
+
+      0 doubtful wolves
+
+      0 stray samples
+
+      2 samples to run again
+        x  markers 4 5 6
+        y  markers 4 5 6
+      """,
+  )
+}

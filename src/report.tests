@@ -237,6 +237,15 @@ test "the doubts of an invented winter are as a plain version has them" (seed: u
   expect doubts(register) == doubts_model.expected_report(register, all)
 }
 
+test "the lab is asked about the wolf that seed 19's count misses" {
+  invented = invent.winter(19, 5)
+  register = Register.after(invented.notices)
+  counted = register.animals().flat_map(animal => animal.samples)
+  asked = lines_under(doubts(register), "to run again").map(words => Text(words[0]))
+  expect Set.of(counted.map(sample => invented.wolf_of[sample])).size == 27
+  expect Set.of((counted + asked).map(sample => invented.wolf_of[sample])).size == 28
+}
+
 // Each line of the doubts, with each wolf called by its samples. Labels decide the order of the
 // lines and of a line's choices, so those are sorted.
 fn unlabeled_doubts(register: Register) -> List<List<Text>> {
