@@ -46,6 +46,10 @@ spec fn verdicts_follow_markers(register: Register) -> Bool {
   }
 }
 
+spec fn asks_for(all: [Rerun], sample: Sample, number: Int) -> Bool {
+  any rerun in all { rerun.sample == sample and rerun.numbers.has(number) }
+}
+
 pub fn assess(register: Register) -> Doubts {
   // Each wolf is either firm or doubtful, and is judged by its samples' standing results.
   claim every judged in result.firm + result.doubtful.map(each => each.wolf) {
@@ -84,6 +88,15 @@ pub fn assess(register: Register) -> Doubts {
     every each in result.doubtful {
       every firm in each.may_be {
         any rerun in result.reruns { each.wolf.holds(rerun.sample) or firm.holds(rerun.sample) }
+      }
+    }
+  }
+
+  // The lab is asked for every marker that a poor sample lacks.
+  claim every sample: Sample {
+    if register.ledger.result(sample) is some(read) and markers.is_poor(read) {
+      every number in 1..=read.size {
+        markers.alleles(read, number) is not none or asks_for(result.reruns, sample, number)
       }
     }
   }

@@ -287,3 +287,19 @@ test "every doubtful wolf gives the lab a sample, and a withdrawn one is never a
     expect wolves.any(wolf => wolf.samples.any(sample => asked.has(sample)))
   }
 }
+
+test "an animal that isn't counted leaves the count uncertain, and its sample is asked for" (
+  is_read: [Bool; 8],
+  is_alike: [Bool; 5],
+) {
+  // The two animals differ at their last three markers, so no six of them match.
+  digits = List.filled_by(8, at => {
+    if not is_read[at] { "-" } else if at < 5 and is_alike[at] { "1" } else { "2" }
+  })
+
+  text = doubted("known:11111111 other:{digits.join("")}")
+  if is_read.has(true) and not text.starts_with("The register counts 2 wolves.") {
+    expect not text.contains("isn't in doubt")
+    expect lines_under(text, "to run again").map(words => words[0]) == ["other"]
+  }
+}
