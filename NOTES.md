@@ -1,6 +1,9 @@
 # Notes
 
 ## Open questions
+- Should "Poor samples may hide more" also follow a range? For now it's only said if the range's ends
+  are equal. So `--seed 19`, with 28 wolves, gets "The doubts allow 26 to 27" and no such warning,
+  though the missing wolf's sample is asked for.
 - May a `*` reach back past a withdrawal? "As the lab last reported it" could mean the withdrawn
   result, but rule 5 gives that no say. So for now such a `*` has nothing to stand for, and the file
   is refused.
@@ -31,6 +34,7 @@
     takes a marker from another sample.
 15. Wolves that differ at three markers at most, each where one may have lost an allele, are never
     both firm.
+16. "The count isn't in doubt" is never said while a poor sample stands.
 
 ## Other rules
 - The new register takes a day's notices together, so a result that's replaced on the same day never

@@ -84,9 +84,12 @@ without some sample fitting two wolves. The register then looks for an order tha
       fen  markers 4 5 6 7 8
 
 The range runs from the number of firm wolves to the number of all wolves plus the extra strays. If
-those are equal, the report says "The count isn't in doubt." **The range is no guarantee:** a wolf
-may leave no sample, and a wrong result may not have been caught yet. Three samples can lose the same
-allele, and can then make a firm wolf that doesn't exist.
+those are equal, the report says "The count isn't in doubt." But if a standing sample is *poor*, with
+one to five markers read, it says "Poor samples may hide more."
+
+**The range is no guarantee.** A wolf may leave no sample, or only poor ones that agree with another
+wolf. A wrong result may not have been caught yet. And three samples can lose the same allele, which
+can make two firm wolves of one animal.
 
 **Doubtful wolves.** Markers are numbered from 1, and a wolf's *profile* combines its samples'
 markers. Where one wolf has the same allele twice, and another has that allele and a different one,
@@ -110,7 +113,7 @@ one that it doesn't conflict with.
   have that marker, and every sample that has it in a wolf that may have lost an allele there.
 - Where they don't differ, the doubtful wolf's most complete sample, for the markers that it lacks.
 - A sample that fits several wolves, for the markers at which their profiles differ.
-- Every stray, for the markers that it lacks.
+- Every stray and every poor sample, for the markers that it lacks.
 
 ## What's proved
 
@@ -168,6 +171,8 @@ those that its samples fit. If there are none of those either, its label may lea
 - For each such pair, the lab is asked for a sample of one wolf or the other. That it's asked for the
   right markers is only tested. This proof assumes two things of Python: results that differ nowhere
   don't conflict, and they match if one is complete and the other has enough markers.
+- The lab is asked for every marker that a poor sample lacks. While one stands, the sentence that's
+  chosen for the report is never "The count isn't in doubt."
 - A withdrawn sample is never asked for. No report asks for a sample twice, or with no markers.
 - The strays are just the standing samples that have a marker and conflict with every wolf, and none
   is in a wolf. Any two extra ones conflict, and each of the rest names an extra one that it doesn't

@@ -46,8 +46,18 @@ spec fn verdicts_follow_markers(register: Register) -> Bool {
   }
 }
 
-spec fn asks_for(all: [Rerun], sample: Sample, number: Int) -> Bool {
-  any rerun in all { rerun.sample == sample and rerun.numbers.has(number) }
+spec fn asks_for(all: [Rerun], request: Request) -> Bool {
+  any rerun in all {
+    rerun.sample == request.sample and rerun.numbers.has(request.number)
+  }
+}
+
+// The sample stands, is poor, and lacks this marker.
+spec fn is_poor_gap(ledger: Ledger, request: Request) -> Bool {
+  ledger.result(request.sample) is some(read)
+    and markers.is_poor(read)
+    and 1 <= request.number <= read.size
+    and markers.alleles(read, request.number) is none
 }
 
 pub fn assess(register: Register) -> Doubts {
@@ -93,12 +103,8 @@ pub fn assess(register: Register) -> Doubts {
   }
 
   // The lab is asked for every marker that a poor sample lacks.
-  claim every sample: Sample {
-    if register.ledger.result(sample) is some(read) and markers.is_poor(read) {
-      every number in 1..=read.size {
-        markers.alleles(read, number) is not none or asks_for(result.reruns, sample, number)
-      }
-    }
+  claim every request: Request {
+    if is_poor_gap(register.ledger, request) { asks_for(result.reruns, request) }
   }
 
   // The lab is only asked for a sample that stands, and only once.
@@ -265,10 +271,14 @@ fn keep_apart<T: Copy + Equal>(items: [T], are_apart: pure fn(T, T) -> Bool) -> 
   kept
 }
 
-// What the doubtful wolves and the unresolved samples call for.
+// What the doubtful wolves, the unresolved samples and the poor ones call for.
 fn requests(register: Register, wolves: [Profile], doubtful: [Doubtful]) -> Set<Request> {
   claim every each in doubtful {
     every firm in each.may_be { is_looked_into(each.wolf, firm, result) }
+  }
+
+  claim every request: Request {
+    if is_poor_gap(register.ledger, request) { result.has(request) }
   }
 
   var wanted = Set<Request>()
@@ -293,6 +303,7 @@ fn requests(register: Register, wolves: [Profile], doubtful: [Doubtful]) -> Set<
     }
   }
 
+  wanted.extend(to_complete_poor(register.ledger))
   wanted
 }
 
@@ -304,7 +315,7 @@ fn reruns(ledger: Ledger, wanted: Set<Request>) -> List<Rerun> {
   claim result.all_distinct(rerun => rerun.sample)
   claim every request in wanted {
     if ledger.result(request.sample) is some(read) and 1 <= request.number <= read.size {
-      any rerun in result { rerun.sample == request.sample }
+      asks_for(result, request)
     }
   }
 
@@ -319,7 +330,7 @@ fn reruns(ledger: Ledger, wanted: Set<Request>) -> List<Rerun> {
     invariant every done in standing[..at] {
       every request in wanted {
         if request.sample == done.sample and 1 <= request.number <= done.markers.size {
-          any rerun in all { rerun.sample == request.sample }
+          asks_for(all, request)
         }
       }
     }
@@ -364,10 +375,23 @@ fn to_place(register: Register, wolves: [Profile], standing: Standing) -> List<R
     .map(number => Request { sample: standing.sample, number })
 }
 
+fn to_complete_poor(ledger: Ledger) -> List<Request> {
+  claim every request: Request {
+    if is_poor_gap(ledger, request) { result.has(request) }
+  }
+
+  ledger.standing()
+    .filter(each => markers.is_poor(each.markers))
+    .flat_map(each => to_complete(each))
+}
+
 fn to_complete(standing: Standing) -> List<Request> {
   claim result.is_empty() == markers.is_complete(standing.markers)
-  claim every request in result {
-    request.sample == standing.sample and 1 <= request.number <= standing.markers.size
+  claim every request: Request {
+    result.has(request)
+      == (request.sample == standing.sample
+        and 1 <= request.number <= standing.markers.size
+        and markers.alleles(standing.markers, request.number) is none)
   }
 
   markers.numbers(standing.markers)

@@ -125,12 +125,17 @@ pub fn expected_report(register: Register, all: [Notice]) -> Text {
     }
   }
 
+  poor = results.keys().filter(name => 1 <= results[name].size - gaps(results[name]).size <= 5)
+  for name in poor { asked[name].extend(gaps(results[name])) }
+
   most = wolves.size + extra.size
   reruns = asked
     .filter((_, at) => not at.is_empty())
     .map((name, at) => (Text(name), in_words(at.keys().sorted())))
   "The register counts {wolves.size} {if wolves.size == 1 { "wolf" } else { "wolves" }}. "
-    + (if firm.size == most {
+    + (if firm.size == most and not poor.is_empty() {
+      "Poor samples may hide more.\n"
+    } else if firm.size == most {
       "The count isn't in doubt.\n"
     } else {
       "The doubts allow {firm.size} to {most}.\n"

@@ -194,8 +194,9 @@ test "doubts asks for the one reading in each wolf that tells two apart" with sc
 
         0 stray samples
 
-        4 samples to run again
+        5 samples to run again
           bog    markers 7 8
+          cabin  markers 2 3 5 6 7 8
           lake   markers 7 8
           ridge  marker 7
           trail  markers 7 8
@@ -311,11 +312,12 @@ test "doubts lists the strays, and counts those that may be another wolf" with s
         y  may be another wolf
         z  may be another wolf
 
-      4 samples to run again
-        v  markers 2 3 4 5 6 7 8
-        x  markers 3 4 5 6 7 8
-        y  markers 4 5 6 7 8
-        z  markers 3 4 5 6 7 8
+      5 samples to run again
+        near  markers 4 5 6 7 8
+        v     markers 2 3 4 5 6 7 8
+        x     markers 3 4 5 6 7 8
+        y     markers 4 5 6 7 8
+        z     markers 3 4 5 6 7 8
       """,
   )
 }
@@ -570,6 +572,56 @@ test "doubts asks for poor samples that agree with a wolf, but not for blank one
       2 samples to run again
         x  markers 4 5 6
         y  markers 4 5 6
+      """,
+  )
+}
+
+test "three samples rule out a lost allele, and two don't" with scenarios {
+  expect_doubts(
+    """
+      2026-11-01,a1,100/100 120/120 140/140 160/160 180/180 200/200 220/220 240/244
+      2026-11-02,a2,100/100 120/120 140/140 160/160 180/180 200/200 220/220 240/244
+      2026-11-03,b1,100/100 120/120 140/140 160/160 180/180 200/200 220/220 240/240
+      2026-11-04,b2,100/100 120/120 140/140 160/160 180/180 200/200 220/220 240/240
+      2026-11-05,c1,100/108 128/132 148/152 168/172 188/192 208/212 228/232 248/252
+      2026-11-06,c2,100/108 128/132 148/152 168/172 188/192 208/212 228/232 248/252
+      2026-11-07,d1,100/108 128/132 148/152 168/172 188/192 208/212 228/232 252/252
+      2026-11-08,d2,100/108 128/132 148/152 168/172 188/192 208/212 228/232 252/252
+      2026-11-09,d3,100/108 128/132 148/152 168/172 188/192 208/212 228/232 252/252
+      """,
+    """
+      The register counts 4 wolves. The doubts allow 3 to 4.
+
+      1 doubtful wolf
+        W2  may be W1 (marker 8)
+
+      0 stray samples
+
+      2 samples to run again
+        b1  marker 8
+        b2  marker 8
+      """,
+  )
+}
+
+test "each of two wolves may have lost an allele" with scenarios {
+  expect_doubts(
+    """
+      2026-11-01,east,100/100 120/120 140/140 160/160 180/180 200/200 220/224 240/240
+      2026-11-02,west,100/100 120/120 140/140 160/160 180/180 200/200 220/220 244/240
+      2026-11-03,north,100/100 120/120 140/140 160/160 180/180 200/200 228/228 248/248
+      """,
+    """
+      The register counts 3 wolves. The doubts allow 2 to 3.
+
+      1 doubtful wolf
+        W2  may be W1 (markers 7 8)
+
+      0 stray samples
+
+      2 samples to run again
+        east  markers 7 8
+        west  markers 7 8
       """,
   )
 }

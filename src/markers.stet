@@ -95,9 +95,7 @@ pub spec fn is_complete(markers: Markers) -> Bool {
 }
 
 // One to five markers were read, so the sample came from some animal but can't show which.
-pub spec fn is_poor(markers: Markers) -> Bool {
-  1 <= markers.count(marker => marker is not none) <= 5
-}
+pub fn is_poor(markers: Markers) -> Bool { 1 <= count_read(markers) <= 5 }
 
 pub fn numbers(markers: Markers) -> List<Int> {
   claim every number: Int { result.has(number) == (1 <= number <= markers.size) }

@@ -1,7 +1,9 @@
 // Puts the registers' answers into words.
 import unicode
-import ./doubts { Doubtful, Stray, assess }
+import ./doubts { Doubtful, Doubts, Stray, assess }
+import ./evidence { Sample }
 import ./invent { Invented }
+import ./markers
 import ./matchup { Match }
 import ./register { Reason, Register }
 import ./roster { Label, Retirement, Wolf, format_label }
@@ -121,12 +123,7 @@ pub fn listing(register: Register) -> Text {
 // them.
 pub fn doubts(register: Register) -> Text {
   found = assess(register)
-  range = if found.fewest() == found.most() {
-    "The count isn't in doubt."
-  } else {
-    "The doubts allow {found.fewest().with_commas()} to {found.most().with_commas()}."
-  }
-
+  range = certainty(register, found)
   [
     "The register counts {register.roster.wolves.size.with_noun("wolf", "wolves")}. {range}\n",
     section(
@@ -144,6 +141,22 @@ pub fn doubts(register: Register) -> Text {
         .sorted(),
     ),
   ].join("\n")
+}
+
+fn certainty(register: Register, found: Doubts) -> Text {
+  claim if result == "The count isn't in doubt." {
+    every sample: Sample {
+      not (register.ledger.result(sample) is some(read) and markers.is_poor(read))
+    }
+  }
+
+  if found.fewest() != found.most() {
+    "The doubts allow {found.fewest().with_commas()} to {found.most().with_commas()}."
+  } else if register.ledger.standing().any(each => markers.is_poor(each.markers)) {
+    "Poor samples may hide more."
+  } else {
+    "The count isn't in doubt."
+  }
 }
 
 fn doubtful_row(doubtful: Doubtful) -> List<Text> {

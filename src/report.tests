@@ -172,6 +172,11 @@ test "an empty winter's count isn't in doubt" {
   expect doubted("").starts_with("The register counts 0 wolves. The count isn't in doubt.\n")
 }
 
+test "a sample of a short panel is poor, though it lacks nothing" {
+  expect doubted("a:11111").starts_with("The register counts 0 wolves. The doubts allow 0 to 1.\n")
+  expect doubted("a:11111").ends_with("\n0 samples to run again\n")
+}
+
 test "a doubtful wolf is listed with each firm wolf that it may be, by label" {
   expect doubted("d:1111112 c:1111121 b:1111211 b2:1111211 a:1111111").starts_with("""
     The register counts 4 wolves. The doubts allow 3 to 4.

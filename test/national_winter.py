@@ -115,6 +115,11 @@ for wolf, words in doubtful.items():
     assert labels_in(words) == [other for other in firm if not are_well_apart(wolf, other)], wolf
     assert any(sample in reruns for each in [wolf, *labels_in(words)] for sample in wolves[each]), wolf
 
+poor = {sample: result for sample, result in results.items() if 1 <= len(result) - result.count("-") <= 5}
+assert len(poor) > 100
+for sample, result in poor.items():
+    assert reruns[sample][1:] == [str(at + 1) for at, word in enumerate(result) if word == "-"], sample
+
 assert set(strays) <= set(unresolved) and set(reruns) <= set(results)
 most = len(wolves) + sum("another" in words for words in strays.values())
 assert summary == f"The register counts {len(wolves)} wolves. The doubts allow {len(firm)} to {most}."
