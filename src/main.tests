@@ -625,3 +625,26 @@ test "each of two wolves may have lost an allele" with scenarios {
       """,
   )
 }
+
+test "a correction whose name has the wrong capitals is refused" with scenarios {
+  expect_refusal(
+    each("compare", "list", "doubts", "trace W1", "notices"),
+    """
+      2026-11-01,S1,1/1 1/1 1/1 1/1 1/1 1/1 1/1 2/2
+      2026-11-02,s1,1/1 1/1 1/1 1/1 1/1 1/1 1/1 3/3
+      """,
+    "line 3: s1 and S1 differ only in capitals",
+  )
+}
+
+test "a withdrawn sample's name can't come back with other capitals" with scenarios {
+  expect_refusal(
+    "list",
+    """
+      2026-11-01,Åsen,100/100 120/120 140/140 160/160 180/180 200/200 220/220 240/240
+      2026-11-02,Åsen,withdrawn
+      2026-11-03,åsen,100/100 120/120 140/140 160/160 180/180 200/200 220/224 240/244
+      """,
+    "line 4: åsen and Åsen differ only in capitals",
+  )
+}
