@@ -144,3 +144,34 @@ test "a name is read as it looks, however it was typed" (first: Keystroke, rest:
 
   expect parse(heading + "2026-11-02,{typed},1/2").map(notice => notice.sample) == [seen]
 }
+
+// Each word is one name, and each line has those that differ only in capitals. No single character
+// is a capital J with a caron.
+const spellings = """
+  s1 S1
+  s2 S2
+  asen ASEN
+  åsen Åsen ÅSEN
+  ørö Ørö ørÖ
+  čáŋ ČÁŊ
+  \u{1f0} J\u{30c}
+  """
+
+test "a file is refused at the first line that has a name's second spelling, if any" (seed: u64) {
+  families = spellings.lines().map(line => line.words().list())
+  var rng = random.new(seed), rows = "", first_seen = Map<Int, Text>(), refusal: Text? = none
+  for _ in 0..6 {
+    family = rng.below(families.size)
+    name = families[family][rng.below(families[family].size)]
+    first = first_seen.get_or_insert(family, name)
+    if first != name and refusal is none {
+      refusal = "line {rows.count("\n") + 2}: {name} and {first} differ only in capitals"
+    }
+
+    date = helpers.day(rng.below(5))
+    rows.add("{date},{if rng.chance(0.5) { unicode.nfd(name) } else { name }},1/2\n")
+    if rng.chance(0.3) { rows.add("{date},{name},withdrawn\n") }
+  }
+
+  expect complaint(rows) == (refusal else "accepted")
+}
