@@ -40,7 +40,8 @@
 - The new register takes a day's notices together, so a result that's replaced on the same day never
   moves a label. Rows may come in any order of dates, and within a day the later row wins.
 - Two names are the same sample if they differ only in how an accented letter was typed, or in
-  invisible characters. Capitals count, so S1 and s1 are two samples.
+  invisible characters. Capitals follow Unicode's usual rules, so ß and ss are refused as two
+  spellings of one name, but the Turkish İ and i aren't.
 - Withdrawing a sample that has no standing result is a mistake in the file. A withdrawn sample may
   be reported again, but with no `*` in that result.
 - A `*` stands for that marker, read or not, in the sample's result before it, by date and then by

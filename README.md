@@ -51,6 +51,11 @@ that marker in the sample's last result, by date and then by the file's order. D
 marker that wasn't run, since that wipes it. A `*` is a mistake in a sample's first result, and in
 its first after a withdrawal. `tmp/main notices --file FILE` prints the rows filled in.
 
+**Give each sample a name of its own, and always spell it the same way.** Names that differ only in
+capitals, such as S1 and s1 or Åsen and åsen, are a mistake in the file, even if one was withdrawn.
+The message gives both names, and the first line with the second spelling. Any other mistyped or
+reused name goes unnoticed: a mistyped one is a new sample, and a reused one replaces a result.
+
 **Date each notice by the day that it arrived.** Nothing is saved between runs, so labels only last
 from run to run if new rows have later dates than those that have been run. Otherwise W2 may be
 another wolf in the next run, with no warning.

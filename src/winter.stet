@@ -28,13 +28,15 @@ data Row { line: Int, date: time.Date, sample: Text, news: WrittenNews }
 type WrittenNews = reported(List<Entry>) | withdrawn
 
 // Returns the notices by date, and in the file's order within a day. Every result has the same
-// number of markers, and only a sample that has a result is withdrawn.
+// number of markers, no two names differ only in capitals, and only a sample that has a result is
+// withdrawn.
 pub fn parse(text: Str) -> List<Notice> {
   var rows = read_rows(text) catch csv.ParseError(e) {
     fail InvalidLine { line: e.line, problem: "{e.kind.message()}" }
   }
 
   check_panel(rows)
+  check_capitals(rows)
   rows.sort_by(row => row.date)
   to_notices(rows)
 }
@@ -91,6 +93,19 @@ fn check_panel(rows: [Row]) {
     }
 
     panel_size = expected
+  }
+}
+
+// A correction for S1 that's typed s1 would leave the wrong result standing, as another sample.
+// The rows are in the file's order.
+fn check_capitals(rows: [Row]) {
+  var first_spellings = Map<Text, Text>()
+  for row in rows {
+    first = first_spellings.get_or_insert(unicode.name_key(row.sample), row.sample)
+    if first != row.sample {
+      problem = "{row.sample} and {first} differ only in capitals"
+      fail InvalidLine { line: row.line, problem }
+    }
   }
 }
 

@@ -57,7 +57,7 @@ test "a * finds its sample, whichever way the name was typed" {
 
 test "a sample's first result can't have a *" {
   refusal = "a has no result for * to stand for"
-  expect complaint("2026-11-02,A,1/2 -\n2026-11-03,a,1/2 *") == "line 3: {refusal}"
+  expect complaint("2026-11-02,b,1/2 -\n2026-11-03,a,1/2 *") == "line 3: {refusal}"
   expect complaint("9999-12-31,a,1/2\n2026-11-02,a,*") == "line 3: {refusal}"
   expect complaint("2026-11-02,a,*\n2026-11-02,a,1/2") == "line 2: {refusal}"
 }
