@@ -648,3 +648,24 @@ test "a withdrawn sample's name can't come back with other capitals" with scenar
     "line 4: åsen and Åsen differ only in capitals",
   )
 }
+
+test "confirming the readings that doubts asked for settles the count" with scenarios {
+  expect_doubts(
+    small.trim_prefix("date,sample,result\n") + """
+      2027-01-25,lake,* * * * * * 135/135! *
+      2027-01-25,ridge,* * * * * * 131/135! *
+      2027-01-25,trail,* * * * * * 131/131! *
+      2027-01-25,cabin,withdrawn
+      """,
+    """
+      The register counts 4 wolves. The count isn't in doubt.
+
+      0 doubtful wolves
+
+      0 stray samples
+
+      1 sample to run again
+        bog  markers 7 8
+      """,
+  )
+}
