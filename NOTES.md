@@ -4,9 +4,6 @@
 - Should "Poor samples may hide more" also follow a range? For now it's only said if the range's ends
   are equal. So `--seed 19`, with 28 wolves, gets "The doubts allow 26 to 27" and no such warning,
   though the missing wolf's sample is asked for.
-- May a `*` reach back past a withdrawal? "As the lab last reported it" could mean the withdrawn
-  result, but rule 5 gives that no say. So for now such a `*` has nothing to stand for, and the file
-  is refused.
 
 ## Rules that must always hold
 1. No sample is counted for two wolves.
@@ -43,7 +40,7 @@
   invisible characters. Capitals follow Unicode's usual rules, so ß and ss are refused as two
   spellings of one name, but the Turkish İ and i aren't.
 - Withdrawing a sample that has no standing result is a mistake in the file. A withdrawn sample may
-  be reported again, but with no `*` in that result.
+  be reported again, but with no `*` in that result: a `*` never reaches back past a withdrawal.
 - A `*` stands for that marker, read or not, in the sample's result before it, by date and then by
   the file's order. That includes a result that's replaced on the same day. Once it's filled in, the
   row is a result like any other, and is the one that stands.

@@ -51,6 +51,14 @@ that marker in the sample's last result, by date and then by the file's order. D
 marker that wasn't run, since that wipes it. A `*` is a mistake in a sample's first result, and in
 its first after a withdrawal. `tmp/main notices --file FILE` prints the rows filled in.
 
+**If the lab has confirmed a reading,** write `!` after it:
+
+    2027-02-08,bog,* * * * * * 131/135! *
+
+A row that only repeats a reading settles nothing, since it may be a copy. A `*` keeps the `!`, and
+alleles that are written again without it lose it. `-!`, `*!` and `1/2!!` are mistakes. `notices`
+prints the `!` and `doubts` goes by it, but it changes nothing in `list`, `compare` or `trace`.
+
 **Give each sample a name of its own, and always spell it the same way.** Names that differ only in
 capitals, such as S1 and s1 or Åsen and åsen, are a mistake in the file, even if one was withdrawn.
 The message gives both names, and the first line with the second spelling. Any other mistyped or

@@ -69,6 +69,16 @@ pub fn doubtful_winter(seed: u64) -> List<Notice> { busy_winter(seed, poor_readi
 // The same, but the wolves share alleles, and the lab often loses one of a marker's two.
 pub fn thawed_winter(seed: u64) -> List<Notice> { busy_winter(seed, thawed_reading) }
 
+// The same notices, had the lab confirmed some of their readings.
+pub fn partly_confirmed(all: [Notice], seed: u64) -> List<Notice> {
+  var rng = random.new(seed)
+  all.map(notice => {
+    :reported(read) = notice.news else return notice
+    marked = read.map(marker => marker.map(m => Marker { ..m, is_confirmed: rng.chance(0.3) }))
+    Notice { ..notice, news: :reported(marked) }
+  })
+}
+
 fn busy_winter(seed: u64, reading: fn(edit Rng) -> Markers) -> List<Notice> {
   var rng = random.new(seed), all = List<Notice>(), standing = Set<Text>(), days = 0
   for _ in 0..120 {

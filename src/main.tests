@@ -669,3 +669,31 @@ test "confirming the readings that doubts asked for settles the count" with scen
       """,
   )
 }
+
+test "notices prints each !, which a * keeps and new alleles lose" with scenarios {
+  expect_report(
+    "notices",
+    """
+      2026-11-01,bog,120/124! 98/98 -
+      2026-11-02,bog,* 98/98! 141/145!
+      2026-11-03,bog,120/124 * -
+      """,
+    """
+      date,sample,result
+      2026-11-01,bog,120/124! 98/98 -
+      2026-11-02,bog,120/124! 98/98! 141/145!
+      2026-11-03,bog,120/124 98/98! -
+      """,
+  )
+}
+
+test "a bad marker is quoted, with every form that's allowed" with scenarios {
+  expect_refusal(
+    "doubts",
+    """
+      2026-11-01,bog,100/100 120/120 140/140 160/160 180/180 200/200 220/220 240/240
+      2026-11-02,bog,* * * * * * *! *
+      """,
+    `line 3: expected a marker such as 120/124, 120/124!, - or *, but found "*!"`,
+  )
+}

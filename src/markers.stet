@@ -1,9 +1,10 @@
-// A sample's genetic markers, written as in `120/124 - 98/98`, where `-` couldn't be read.
+// A sample's genetic markers, written as in `120/124 - 98/98!`, where `-` couldn't be read and `!`
+// was confirmed by the lab.
 
 pub type Allele = Int where it >= 1
 
 // The lengths of the two alleles at one marker, in either order.
-pub data Marker { first: Allele, second: Allele }
+pub data Marker { first: Allele, second: Allele, is_confirmed: Bool = false }
 
 // One entry for each marker on the lab's panel.
 pub type Markers = List<Marker?>
@@ -23,8 +24,12 @@ fn parse_entry(word: Str) -> Entry {
 }
 
 fn parse_marker(word: Str) -> Marker? {
-  (first, second) = word.cut('/')
-  Marker { first: try parse_allele(first), second: try parse_allele(try second) }
+  (first, second) = word.trim_suffix("!").cut('/')
+  Marker {
+    first: try parse_allele(first),
+    second: try parse_allele(try second),
+    is_confirmed: word.ends_with("!"),
+  }
 }
 
 fn parse_allele(digits: Str) -> Allele? { Allele.of(try digits.parse_digits(10)) }
@@ -61,7 +66,11 @@ pub fn fill_in(entries: [Entry], last: [Marker?]) -> Markers? {
 }
 
 pub fn format(markers: Markers) -> Text {
-  markers.map(marker => if marker is some(m) { "{m.first}/{m.second}" } else { "-" }).join(" ")
+  markers.map(marker => if marker is some(m) { format_marker(m) } else { "-" }).join(" ")
+}
+
+fn format_marker(marker: Marker) -> Text {
+  "{marker.first}/{marker.second}{if marker.is_confirmed { "!" } else { "" }}"
 }
 
 pub fn count_read(markers: Markers) -> Int { markers.count(marker => marker is not none) }
@@ -116,7 +125,8 @@ pub fn differ_at(first: Markers, second: Markers, number: Int) -> Bool {
 
   ours = with_number(first, number) else return false
   theirs = with_number(second, number) else return false
-  ours != theirs and ours != Marker { first: theirs.second, second: theirs.first }
+  pair = (ours.first, ours.second)
+  pair != (theirs.first, theirs.second) and pair != (theirs.second, theirs.first)
 }
 
 // The first result has what would be left of the second's marker, if one of its alleles were lost.
@@ -138,6 +148,11 @@ test "a marker is two positive lengths" {
 
 test "a * stands for a whole marker" {
   expect parse(each("*/124", "120/*", "*/*", "**", "*-")) fails InvalidMarker { .. }
+}
+
+test "only a reading can be confirmed, and only once" {
+  expect parse("1/2!") == [:given(Marker { first: 1, second: 2, is_confirmed: true })]
+  expect parse(each("-!", "*!", "1/2!!", "!", "1!/2", "!1/2", "1/!")) fails InvalidMarker { .. }
 }
 
 test "markers read back as they were written" (markers: Markers) {

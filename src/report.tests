@@ -1,7 +1,9 @@
 import random
 import ./doubts_model
 import ./evidence { Group }
-import ./helpers { day, doubtful_winter, final_results, notices, tangled_winter, thawed_winter }
+import ./helpers {
+  day, doubtful_winter, final_results, notices, partly_confirmed, tangled_winter, thawed_winter,
+}
 import ./legacy { Animal }
 import ./winter { Notice }
 
@@ -162,6 +164,19 @@ test "the report says where each register has each sample of an animal that diff
       expect told.is_empty() and (after == "unresolved" or pairs.has("{before}={after}"))
     } else {
       expect told == ["{before}={after}"]
+    }
+  }
+}
+
+test "a ! changes nothing in list, compare or trace" (seed: u64) {
+  set_time_limit(120s)
+  for all in [tangled_winter(seed), thawed_winter(seed)] {
+    plain = season.replay(all)
+    confirmed = season.replay(partly_confirmed(all, seed))
+    expect comparison(confirmed) == comparison(plain)
+    expect listing(confirmed.register) == listing(plain.register)
+    for label in labels_in(listing(plain.register)) {
+      expect trail(confirmed.register, label) == trail(plain.register, label)
     }
   }
 }

@@ -60,7 +60,8 @@ fn parse_row(cells: [Text], line: Int) -> Row {
 
   if cells[2].trim() == "withdrawn" { return Row { line, date, sample, news: :withdrawn } }
   entries = markers.parse(cells[2]) catch e {
-    fail InvalidLine { line, problem: "expected a marker such as 120/124 or -, but found {e.word}" }
+    problem = "expected a marker such as 120/124, 120/124!, - or *, but found \"{e.word}\""
+    fail InvalidLine { line, problem }
   }
 
   if entries.is_empty() {

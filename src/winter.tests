@@ -30,7 +30,7 @@ test "a bad row is refused with its line" {
   expect complaint("2026-11-02,\u{200b},1/2") == "line 2: a sample's name has to be one word"
   expect complaint("2026-11-02,a,") == "line 2: expected markers, or withdrawn"
   expect complaint("2026-11-02,a,12")
-    == "line 2: expected a marker such as 120/124 or -, but found 12"
+    == "line 2: expected a marker such as 120/124, 120/124!, - or *, but found \"12\""
   expect complaint("2026-11-02,a").starts_with("line 2: ")
   expect complaint("2026-11-02,a,1/2 -\n2026-11-02,b,1/2")
     == "line 3: expected 2 markers as above, but found 1"
@@ -76,7 +76,7 @@ test "a * is one marker of its row" {
   expect complaint("2026-11-02,a,1/2 -\n2026-11-03,a,* * *")
     == "line 3: expected 2 markers as above, but found 3"
   expect complaint("2026-11-02,a,1/2\n2026-11-03,a,*/124")
-    == "line 3: expected a marker such as 120/124 or -, but found */124"
+    == "line 3: expected a marker such as 120/124, 120/124!, - or *, but found \"*/124\""
 }
 
 test "a winter reads the same with * for any markers that didn't change" (seed: u64) {
