@@ -32,6 +32,8 @@
 15. Wolves that differ at three markers at most, each where one may have lost an allele, are never
     both firm.
 16. "The count isn't in doubt" is never said while a poor sample stands.
+17. The lab is never asked for a confirmed reading, and `!` changes nothing in `list`, `compare` or
+    `trace`.
 
 ## Other rules
 - The new register takes a day's notices together, so a result that's replaced on the same day never
@@ -64,7 +66,7 @@
 - A retired label names each of that day's notices whose sample was linked to the wolf by a chain of
   matches, before that day or after it. Some of them may have made no difference. A notice that
   only kept a match from arising isn't named.
-- Any later result for a sample is called a revision, even after a withdrawal.
+- Any later result for a sample is called a revision, even after a withdrawal or if it only adds a `!`.
 - The table of head counts leaves out a month that had no notice.
 - The old register keeps a revised sample with its animal, and stops counting an animal once all of
   its samples are withdrawn.

@@ -106,11 +106,11 @@ can make two firm wolves of one animal.
 
 **Doubtful wolves.** Markers are numbered from 1, and a wolf's *profile* combines its samples'
 markers. Where one wolf has the same allele twice, and another has that allele and a different one,
-the first *may have lost an allele*, unless three or more of its samples have that marker. Any other
-difference is *clear*. Two wolves are *well apart* if their profiles have:
+the first *may have lost an allele*, unless three or more of its samples have that marker, or one has
+it confirmed. Any other difference is *clear*. Two wolves are *well apart* if their profiles have:
 - four differences or more, of any kind, or
 - two clear ones, or
-- one clear one, at a marker that at least two samples of each have.
+- one clear one, at a marker that each wolf has in two samples or more, or has confirmed.
 
 Wolves are taken with the most samples first, then the fullest profile, then by their first sample's
 name. One is *firm* if it's well apart from every firm wolf before it. Otherwise it's *doubtful*, and
@@ -121,7 +121,8 @@ wolf. They're taken with the most complete first, then by name. One that conflic
 stray before it is *extra*, and "may be another wolf". Any other "may be the same as" the first extra
 one that it doesn't conflict with.
 
-**Samples to run again.** Each is listed once, with all of the markers that are wanted:
+**Samples to run again.** Each is listed once, with all of the markers that are wanted. A confirmed
+reading is never one of them.
 - Where a doubtful and a firm wolf differ at a marker, any sample that's the only one of its wolf to
   have that marker, and every sample that has it in a wolf that may have lost an allele there.
 - Where they don't differ, the doubtful wolf's most complete sample, for the markers that it lacks.
@@ -186,7 +187,8 @@ those that its samples fit. If there are none of those either, its label may lea
   don't conflict, and they match if one is complete and the other has enough markers.
 - The lab is asked for every marker that a poor sample lacks. While one stands, the sentence that's
   chosen for the report is never "The count isn't in doubt."
-- A withdrawn sample is never asked for. No report asks for a sample twice, or with no markers.
+- A withdrawn sample is never asked for, and nor is a confirmed reading. No report asks for a sample
+  twice, or with no markers.
 - The strays are just the standing samples that have a marker and conflict with every wolf, and none
   is in a wolf. Any two extra ones conflict, and each of the rest names an extra one that it doesn't
   conflict with.
@@ -212,6 +214,8 @@ those that its samples fit. If there are none of those either, its label may lea
 - Feeding the old register, and turning the wolves into lists of names for the matchup.
 - That a file with `*` gives the same notices as that file written out. The commands see nothing
   else of it. The proofs leave out reading each row, and sorting the rows by date and file order.
+- That `!` changes nothing in `list`, `compare` or `trace`, and that a lab that answers every request
+  runs out of them.
 - Reading files, inventing winters, and that the reports print all of this faithfully.
 
 The random tests use winters of up to 40 samples that are made to be ambiguous, and invented ones of

@@ -52,6 +52,11 @@ spec fn asks_for(all: [Rerun], request: Request) -> Bool {
   }
 }
 
+spec fn is_all_unconfirmed(ledger: Ledger, rerun: Rerun) -> Bool {
+  ledger.result(rerun.sample) is some(read)
+    and every number in rerun.numbers { not markers.is_confirmed(read, number) }
+}
+
 // The sample stands, is poor, and lacks this marker.
 spec fn is_poor_gap(ledger: Ledger, request: Request) -> Bool {
   ledger.result(request.sample) is some(read)
@@ -113,6 +118,9 @@ pub fn assess(register: Register) -> Doubts {
   }
 
   claim result.reruns.all_distinct(rerun => rerun.sample)
+
+  // It's never asked for a reading that it has confirmed.
+  claim every rerun in result.reruns { is_all_unconfirmed(register.ledger, rerun) }
 
   wolves = profile.ranked(register)
   firm = keep_apart(wolves, (wolf, earlier) => wolf.is_well_apart(earlier))
@@ -312,9 +320,10 @@ fn reruns(ledger: Ledger, wanted: Set<Request>) -> List<Rerun> {
     ledger.result(rerun.sample) is not none and not rerun.numbers.is_empty()
   }
 
+  claim every rerun in result { is_all_unconfirmed(ledger, rerun) }
   claim result.all_distinct(rerun => rerun.sample)
   claim every request in wanted {
-    if ledger.result(request.sample) is some(read) and 1 <= request.number <= read.size {
+    if ledger.result(request.sample) is some(read) and is_open(read, request.number) {
       asks_for(result, request)
     }
   }
@@ -329,18 +338,29 @@ fn reruns(ledger: Ledger, wanted: Set<Request>) -> List<Rerun> {
 
     invariant every done in standing[..at] {
       every request in wanted {
-        if request.sample == done.sample and 1 <= request.number <= done.markers.size {
+        if request.sample == done.sample and is_open(done.markers, request.number) {
           asks_for(all, request)
         }
       }
     }
 
-    sample = each.sample
-    numbers = markers.numbers(each.markers).filter(number => wanted.has(Request { sample, number }))
-    if not numbers.is_empty() { all.push(Rerun { sample, numbers }) }
+    numbers = wanted_of(each, wanted)
+    if not numbers.is_empty() { all.push(Rerun { sample: each.sample, numbers }) }
   }
 
   all
+}
+
+fn wanted_of(standing: Standing, wanted: Set<Request>) -> List<Int> {
+  claim every number: Int {
+    result.has(number)
+      == (is_open(standing.markers, number)
+        and wanted.has(Request { sample: standing.sample, number }))
+  }
+
+  markers.numbers(standing.markers)
+    .filter(number => wanted.has(Request { sample: standing.sample, number }))
+    .filter(number => not markers.is_confirmed(standing.markers, number))
 }
 
 // What would show whether a doubtful wolf is this firm one.

@@ -7,9 +7,14 @@ spec fn has_nothing_to_run(doubtful: Profile, firm: Profile) -> Bool {
     and any each in doubtful.results { markers.is_complete(each.markers) }
 }
 
+// The marker is on the panel, and the lab hasn't confirmed it.
+spec fn is_open(read: markers.Markers, number: Int) -> Bool {
+  1 <= number <= read.size and not markers.is_confirmed(read, number)
+}
+
 spec fn is_about(request: Request, wolf: Profile) -> Bool {
   any each in wolf.results {
-    each.sample == request.sample and 1 <= request.number <= each.markers.size
+    each.sample == request.sample and is_open(each.markers, request.number)
   }
 }
 

@@ -20,12 +20,16 @@ fn combined(all: [Markers]) -> Markers {
 
 fn differing(first: Wolf, second: Wolf) -> List<Int> {
   positions(first.profile).filter(at => {
-    first.profile[at] is some(a) and second.profile[at] is some(b) and a != b
+    shared_markers([first.profile[at]], [second.profile[at]]) is none
   })
 }
 
 fn having(results: Results, wolf: Wolf, at: Int) -> List<Text> {
   wolf.samples.filter(name => results[name][at] is not none)
+}
+
+fn is_confirmed(results: Results, wolf: Wolf, at: Int) -> Bool {
+  wolf.samples.any(name => results[name][at]?.is_confirmed == true)
 }
 
 // The two wolves differ at this marker.
@@ -35,6 +39,7 @@ fn may_have_lost(results: Results, wolf: Wolf, other: Wolf, at: Int) -> Bool {
     and ours.first == ours.second
     and [theirs.first, theirs.second].has(ours.first)
     and having(results, wolf, at).size < 3
+    and not is_confirmed(results, wolf, at)
 }
 
 fn are_well_apart(results: Results, first: Wolf, second: Wolf) -> Bool {
@@ -43,7 +48,9 @@ fn are_well_apart(results: Results, first: Wolf, second: Wolf) -> Bool {
   })
 
   differing(first, second).size >= 4 or counted.size >= 2 or counted.any(at => {
-    having(results, first, at).size >= 2 and having(results, second, at).size >= 2
+    [first, second].all(
+      wolf => having(results, wolf, at).size >= 2 or is_confirmed(results, wolf, at)
+    )
   })
 }
 
@@ -89,7 +96,10 @@ pub fn expected_report(register: Register, all: [Notice]) -> Text {
     for other in may_be {
       for at in differing(wolf, other) {
         for (side, opposite) in [(wolf, other), (other, wolf)] {
-          if having(results, side, at) is [only] { asked[only].add(at) }
+          if having(results, side, at) is [only] and not is_confirmed(results, side, at) {
+            asked[only].add(at)
+          }
+
           if may_have_lost(results, side, opposite, at) {
             for name in having(results, side, at) { asked[name].add(at) }
           }

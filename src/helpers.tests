@@ -46,8 +46,9 @@ pub fn final_results(all: [Notice]) -> Map<Text, Markers> {
 pub fn shared_markers(first: Markers, second: Markers) -> Int? {
   var count = 0
   for at, marker in first {
-    if marker is none or second[at] is none { continue }
-    if marker != second[at] { return none }
+    ours = marker else continue
+    theirs = second[at] else continue
+    if (ours.first, ours.second) != (theirs.first, theirs.second) { return none }
     count += 1
   }
 

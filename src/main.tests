@@ -697,3 +697,33 @@ test "a bad marker is quoted, with every form that's allowed" with scenarios {
     `line 3: expected a marker such as 120/124, 120/124!, - or *, but found "*!"`,
   )
 }
+
+test "doubts asks again for a reading that has lost its !" with scenarios {
+  expect_doubts(
+    """
+      2026-11-01,a,100/100 120/120 140/140 160/160 180/180 200/200 220/220 240/244!
+      2026-11-02,b,100/100 120/120 140/140 160/160 180/180 200/200 220/220 240/248!
+      2026-11-03,a,* * * * * * * *
+      2026-11-04,b,* * * * * * * 240/248
+      """,
+    """
+      The register counts 2 wolves. The doubts allow 1 to 2.
+
+      1 doubtful wolf
+        W2  may be W1 (marker 8)
+
+      0 stray samples
+
+      1 sample to run again
+        b  marker 8
+      """,
+  )
+}
+
+test "a repeated row settles nothing by itself" with scenarios {
+  with_tool(() => {
+    again = "2027-01-25,lake,* * * * * * 135/135 *\n2027-01-25,ridge,* * * * * * 131/135 *\n"
+    write_file("again.csv", small + again)
+    expect run_command("doubts --file again.csv") == run_command("doubts --file small.csv")
+  })
+}

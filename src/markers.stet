@@ -119,6 +119,10 @@ fn with_number(markers: Markers, number: Int) -> Marker? {
 
 pub fn is_read(markers: Markers, number: Int) -> Bool { with_number(markers, number) is not none }
 
+pub fn is_confirmed(markers: Markers, number: Int) -> Bool {
+  with_number(markers, number) is some(marker) and marker.is_confirmed
+}
+
 // Both results have this marker, and its alleles differ whichever way round they're taken.
 pub fn differ_at(first: Markers, second: Markers, number: Int) -> Bool {
   claim result == disagree(first, second, number)

@@ -36,13 +36,21 @@ spec fn count_readings(wolf: Profile, number: Int) -> Int {
   wolf.results.count(each => markers.alleles(each.markers, number) is not none)
 }
 
-pub spec fn is_borne_out(wolf: Profile, number: Int) -> Bool { count_readings(wolf, number) >= 2 }
+spec fn has_confirmed(wolf: Profile, number: Int) -> Bool {
+  any each in wolf.results { markers.is_confirmed(each.markers, number) }
+}
 
-// The wolf has half of the other's marker, in too few samples to be sure that there's no more.
+pub spec fn is_borne_out(wolf: Profile, number: Int) -> Bool {
+  count_readings(wolf, number) >= 2 or has_confirmed(wolf, number)
+}
+
+// The wolf has half of the other's marker, and neither three samples nor the lab rule out more.
 pub spec fn may_have_lost(wolf: Profile, other: Profile, number: Int) -> Bool {
-  count_readings(wolf, number) < 3 and any ours in wolf.results {
-    any theirs in other.results { markers.has_half_of(ours.markers, theirs.markers, number) }
-  }
+  count_readings(wolf, number) < 3
+    and not has_confirmed(wolf, number)
+    and any ours in wolf.results {
+      any theirs in other.results { markers.has_half_of(ours.markers, theirs.markers, number) }
+    }
 }
 
 spec fn differ_at_four(first: Profile, second: Profile) -> Bool {
@@ -164,16 +172,20 @@ pub fn Profile.differences(self, other: Profile) -> List<Int> {
   found
 }
 
+fn Profile.is_confirmed_at(self, number: Int) -> Bool {
+  @results.any(each => markers.is_confirmed(each.markers, number))
+}
+
 pub fn Profile.is_borne_out_at(self, number: Int) -> Bool {
   claim result == is_borne_out(self, number)
 
-  @readings(number).size >= 2
+  @readings(number).size >= 2 or @is_confirmed_at(number)
 }
 
 pub fn Profile.may_have_lost_at(self, other: Profile, number: Int) -> Bool {
   claim result == may_have_lost(self, other, number)
 
-  @readings(number).size < 3 and @results.any(ours => {
+  @readings(number).size < 3 and not @is_confirmed_at(number) and @results.any(ours => {
     other.results.any(theirs => markers.is_half_at(ours.markers, theirs.markers, number))
   })
 }

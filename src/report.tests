@@ -238,9 +238,14 @@ test "with no wolves, every standing sample that has a marker is a stray" {
     """)
 }
 
+fn hard_winters(seed: u64) -> List<List<Notice>> {
+  thawed = thawed_winter(seed)
+  [doubtful_winter(seed), tangled_winter(seed), thawed, partly_confirmed(thawed, seed)]
+}
+
 test "the doubts are as a plain version has them, on every day of a hard winter" (seed: u64) {
   set_time_limit(120s)
-  for all in [doubtful_winter(seed), tangled_winter(seed), thawed_winter(seed)] {
+  for all in hard_winters(seed) {
     var register = Register.new(), done = 0
     for today in all.chunks_by(notice => notice.date) {
       register.receive_days(today)
@@ -283,7 +288,7 @@ fn unlabeled_doubts(register: Register) -> List<List<Text>> {
 test "apart from the labels, only the results that stand decide the doubts" (seed: u64) {
   set_time_limit(120s)
   var rng = random.new(seed)
-  for all in [doubtful_winter(seed), tangled_winter(seed), thawed_winter(seed)] {
+  for all in hard_winters(seed) {
     var standing = final_results(all)
       .map((sample, read) => { Notice { date: day(0), sample, news: :reported(read) } })
 
