@@ -12,6 +12,7 @@ import time
 from concurrent.futures import ThreadPoolExecutor
 
 PACKS = sys.argv[1] if len(sys.argv) > 1 else "15"
+COMMANDS = ["compare", "list", "doubts", "trace W1", "notices"]
 MAX_RATIO = 2
 
 
@@ -27,7 +28,7 @@ def write(name, rows):
         csv.writer(file).writerows([("date", "sample", "result"), *rows])
 
 
-def check(seeds, commands):
+def check(seeds):
     """Each seed is one year's winter, whose samples get new names."""
     rows = []
     for year, seed in enumerate(seeds):
@@ -38,14 +39,16 @@ def check(seeds, commands):
     latest = {sample: result for _, sample, result in rows}
     write("winters.csv", rows)
     write("one_day.csv", [("2031-01-01", *each) for each in latest.items() if each[1] != "withdrawn"])
-    runs = ["doubts --file one_day.csv", *(f"{command} --file winters.csv" for command in commands)]
+    runs = ["doubts --file one_day.csv", *(f"{command} --file winters.csv" for command in COMMANDS)]
     with ThreadPoolExecutor(len(runs)) as pool:
         yardstick, *times = [seconds for _, seconds in pool.map(timed, runs)]
 
-    for command, seconds in zip(commands, times):
+    for command, seconds in zip(COMMANDS, times):
         report = f"seeds {seeds}: {command} took {seconds:.1f} s, against {yardstick:.1f} s on one day"
         print(report)
         assert seconds <= MAX_RATIO * yardstick, report
 
 
-check([1, 1, 1, 1], ["doubts"])
+# Wolves that stay get more samples every year, and new ones make for more wolves and labels.
+check([1, 1, 1, 1])
+check([1, 2, 3, 4])
