@@ -1,4 +1,5 @@
 // What the comparison has said about each pair of samples.
+import ./grouping_lemmas
 import ./legacy { Verdict }
 import ./rules
 
@@ -10,9 +11,20 @@ pub type Group = List<Sample>
 
 // Most pairs conflict, so only the others are kept. A pair that was never compared counts as a
 // conflict too, and can't be grouped.
-pub type Evidence { verdicts: Map<(Sample, Sample), Verdict> }
+pub type Evidence {
+  verdicts: Map<(Sample, Sample), Verdict> = Map(),
+  // The samples that each one has ever matched, so that its matches are found without trying all.
+  partners: Map<Sample, Set<Sample>> = Map(),
+}
+  claim every (a, b), verdict in @verdicts {
+    if verdict is :matching { lists(@partners, a, b) and lists(@partners, b, a) }
+  }
 
-pub fn Evidence.new() -> Evidence { Evidence { verdicts: Map() } }
+spec fn lists(partners: Map<Sample, Set<Sample>>, sample: Sample, other: Sample) -> Bool {
+  partners.get(sample) is some(others) and others.has(other)
+}
+
+pub fn Evidence.new() -> Evidence { Evidence {} }
 
 fn pair(a: Sample, b: Sample) -> (Sample, Sample) { (min(a, b), max(a, b)) }
 
@@ -29,6 +41,10 @@ pub fn Evidence.record(edit self, a: Sample, b: Sample, verdict: Verdict) {
   }
 
   @verdicts[pair(a, b)] = verdict
+  if verdict is :matching {
+    @partners.get_or_insert(a, Set()).add(b)
+    @partners.get_or_insert(b, Set()).add(a)
+  }
 }
 
 pub fn Evidence.forget(edit self, samples: Set<Sample>) {
@@ -52,21 +68,47 @@ pub fn Evidence.are_conflicting(self, a: Sample, b: Sample) -> Bool {
   a != b and @verdict(a, b) is :conflicting
 }
 
-pub fn Evidence.matches(self) -> List<(Sample, Sample)> {
-  @verdicts.filter_map((samples, verdict) => if verdict is :matching {
-    some(samples)
-  } else {
-    none
-  })
+// The samples that this one matches, and any that it once did.
+pub fn Evidence.partners_of(self, sample: Sample) -> List<Sample> {
+  claim every other: Sample {
+    if @verdict(sample, other) == :matching { result.has(other) }
+  }
+
+  @partners.get(sample)?.keys() else []
+}
+
+// The matches that these samples have now.
+pub fn Evidence.matches_of(self, samples: Set<Sample>) -> Set<(Sample, Sample)> {
+  var matches = Set<(Sample, Sample)>()
+  for sample in samples {
+    for other in @partners_of(sample) {
+      if @are_matching(sample, other) { matches.add(pair(sample, other)) }
+    }
+  }
+
+  matches
 }
 
 // These samples, and all that a chain of matches leads to. Only those have a say in how these are
-// grouped, and even the furthest can, by changing which wolves the next one fits.
-pub fn linked_by(matches: [(Sample, Sample)], samples: [Sample]) -> Set<Sample> {
-  var linked = Set.of(samples), unused = copy matches
-  while unused.find_where(((a, b)) => linked.has(a) != linked.has(b)) is some(at) {
-    (a, b) = unused.swap_remove(at)
-    linked.extend([a, b])
+// grouped, and even the furthest can, by changing which wolves the next one fits. The chain may
+// also use `earlier` matches, from `matches_of`, that have since been forgotten.
+pub fn Evidence.linked_to(
+  self,
+  samples: [Sample],
+  earlier: Set<(Sample, Sample)> = Set(),
+) -> Set<Sample> {
+  var linked = Set<Sample>(), waiting = copy samples
+  while waiting.pop() is some(sample) {
+    decreases (@partners.keys().count(each => not linked.has(each)), waiting.size)
+
+    if linked.has(sample) { continue }
+    spec before = linked
+    linked.add(sample)
+    proof grouping_lemmas.setting_aside_leaves_fewer(before, linked, @partners.keys(), sample)
+    others = @partners.get(sample) else continue
+    for other in others {
+      if @are_matching(sample, other) or earlier.has(pair(sample, other)) { waiting.push(other) }
+    }
   }
 
   linked
@@ -98,4 +140,16 @@ test "a verdict holds both ways round, until either sample is forgotten" {
   expect evidence.are_matching(1, 2) and evidence.are_matching(2, 1)
   evidence.forget(Set.of([each(1, 2)]))
   expect evidence.are_conflicting(1, 2) and evidence.verdict(4, 3) == :unclear
+}
+
+test "a forgotten match only links its samples if it's given as an earlier one" {
+  var evidence = Evidence.new()
+  for (a, b) in [(1, 0), (1, 2), (3, 2), (5, 6)] { evidence.record(a, b, :matching) }
+  evidence.record(3, 4, :unclear)
+  expect evidence.linked_to([0]) == Set.of([0, 1, 2, 3])
+
+  earlier = evidence.matches_of(Set.of([2]))
+  evidence.forget(Set.of([2]))
+  expect evidence.linked_to([0]) == Set.of([0, 1])
+  expect evidence.linked_to([0], earlier) == Set.of([0, 1, 2, 3])
 }

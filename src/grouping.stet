@@ -1,5 +1,5 @@
 // Groups samples into wolves. It starts afresh each time, so no match outlives its evidence.
-import ./evidence { Evidence, Group, Sample, linked_by }
+import ./evidence { Evidence, Group, Sample }
 import ./grouping_lemmas as lemmas
 import ./rules { are_sound, are_unambiguous, fits_two, hold_only, is_accounted_for, is_placed }
 
@@ -18,7 +18,7 @@ pub fn group(evidence: Evidence, ranked: [Sample]) -> List<Group> {
   var tried = Set<Sample>(), reordered = List<Sample>()
   for sample in tangled_samples(evidence, groups, ranked) {
     if tried.has(sample) { continue }
-    linked = linked_by(evidence.matches(), [sample])
+    linked = evidence.linked_to([sample])
     tried.add_all(linked)
     usual = ranked.filter(other => linked.has(other))
     order = less_tangled_order(evidence, usual)

@@ -1,5 +1,5 @@
 // The new register. It asks the Python comparison about each result, and regroups after each day.
-import ./evidence { Evidence, Group, Sample, linked_by }
+import ./evidence { Evidence, Group, Sample }
 import ./grouping
 import ./ledger { Change, Ledger, Standing }
 import ./legacy { Animal, Legacy }
@@ -81,17 +81,16 @@ fn Register.receive(edit self, day: [Notice]) {
 
   changes = @ledger.file(day)
   retired_before = @roster.retirements.size
-  earlier_matches = @evidence.matches()
   changed = Set.of(changes.map(change => change.sample))
+  earlier_matches = @evidence.matches_of(changed)
   verdicts.compare_again(edit @transcript, @ledger, edit @evidence, changed)
   groups = grouping.group(@evidence, rank(@ledger, @evidence))
   @roster.relabel(@evidence, groups, day[0].date)
   prove @roster.wolves.map(wolf => wolf.samples) == groups
 
   // A notice can act through a match that it took away, so yesterday's matches count too.
-  matches = earlier_matches + @evidence.matches()
   for retirement in @roster.retirements[retired_before..] {
-    involved = linked_by(matches, retirement.wolf.samples)
+    involved = @evidence.linked_to(retirement.wolf.samples, earlier_matches)
     @causes[retirement.wolf.label] = changes.filter(change => involved.has(change.sample))
   }
 }
