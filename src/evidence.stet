@@ -130,6 +130,8 @@ pub fn Evidence.are_distinct(self, first: [Sample], second: [Sample]) -> Bool {
 }
 
 pub fn Evidence.any_distinct(self, groups: [Group]) -> Bool {
+  claim result == rules.any_told_apart(self, groups)
+
   groups.any(first => groups.any(second => first != second and @are_distinct(first, second)))
 }
 

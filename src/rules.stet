@@ -17,6 +17,12 @@ pub spec fn told_apart(evidence: Evidence, first: [Sample], second: [Sample]) ->
   }
 }
 
+pub spec fn any_told_apart(evidence: Evidence, wolves: [Group]) -> Bool {
+  any first in wolves {
+    any second in wolves { first != second and told_apart(evidence, first, second) }
+  }
+}
+
 pub spec fn touch(evidence: Evidence, first: [Sample], second: [Sample]) -> Bool {
   any a in first {
     any b in second { evidence.verdict(a, b) == :matching }

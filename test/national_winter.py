@@ -1,6 +1,7 @@
 #!/usr/bin/env python3
 """Runs the built program on a winter of Scandinavia's size, and checks its output against the markers."""
 import csv
+import hashlib
 import os
 import re
 import subprocess
@@ -46,6 +47,9 @@ with ThreadPoolExecutor() as pool:
 
 wolves, unresolved, retired = map(rows, listing.split("\n\n"))
 assert len(results) > 2500 and len(wolves) > 400 and len(retired) > 100
+
+# Nothing is saved, so people's labels only last if every version of the program gives the same ones.
+assert hashlib.sha256(listing.encode()).hexdigest().startswith("c992f09ad5eb8bec")
 
 
 def fits(sample, wolf):

@@ -1,0 +1,86 @@
+// Why working on a few slots does the same as going through every group.
+part of draft
+
+proof fn picking_is_filtering(
+  evidence: Evidence,
+  sample: Sample,
+  slots: [Group],
+  positions: [Size],
+) {
+  require positions.strictly_sorted((a, b) => a < b)
+  require every at in positions { at < slots.size and could_be(evidence, sample, slots[at]) }
+  require every at, group in slots {
+    if could_be(evidence, sample, group) {
+      any each in positions { each == at }
+    }
+  }
+
+  claim positions.map(at => slots[at]) == slots
+    .filter(group => not group.is_empty())
+    .filter(group => could_be(evidence, sample, group))
+
+  last = slots.last() else return
+  rest = slots[..slots.size - 1]
+  if could_be(evidence, sample, last) {
+    prove positions.size > 0 and positions[positions.size - 1] == rest.size
+    picking_is_filtering(evidence, sample, rest, positions[..positions.size - 1])
+    prove positions.map(at => slots[at])
+      == positions[..positions.size - 1].map(at => rest[at]) + [last]
+  } else {
+    picking_is_filtering(evidence, sample, rest, positions)
+    prove positions.map(at => slots[at]) == positions.map(at => rest[at])
+  }
+}
+
+proof fn emptying_is_filtering(
+  evidence: Evidence,
+  sample: Sample,
+  before: [Group],
+  after: [Group],
+) {
+  require after.size == before.size
+  require every at, group in before {
+    if could_be(evidence, sample, group) { after[at].is_empty() } else { after[at] == group }
+  }
+
+  claim after.filter(group => not group.is_empty())
+    == before
+      .filter(group => not group.is_empty())
+      .filter(group => not could_be(evidence, sample, group))
+
+  if before.size > 0 {
+    emptying_is_filtering(evidence, sample, before[..before.size - 1], after[..after.size - 1])
+  }
+}
+
+proof fn distinct_fits_are_two(
+  evidence: Evidence,
+  groups: [Group],
+  sample: Sample,
+  fitted: [Group],
+) {
+  require fitted == groups.filter(group => could_be(evidence, sample, group))
+  claim if rules.are_consistent(evidence, groups) {
+    rules.any_told_apart(evidence, fitted) == fits_two(evidence, groups, sample)
+  }
+}
+
+proof fn joining_takes_whole_slots(
+  draft: Draft,
+  positions: [Size],
+  sample: Sample,
+  joined: [Sample],
+) {
+  require not draft.slot_of.has(sample), every at in positions { at < draft.slots.size }
+  require joined == positions.map(at => draft.slots[at]).flat_map(group => group) + [sample]
+  claim every at, group in draft.slots {
+    every member in group { joined.has(member) == positions.has(at) }
+  }
+
+  fitted = positions.map(at => draft.slots[at])
+  prove every member: Sample {
+    joined.has(member) == (member == sample or any at in positions { draft.slots[at].has(member) })
+  } by {
+    lemmas.flattening_keeps_samples(fitted, member)
+  }
+}
