@@ -3,6 +3,7 @@ part roster_lemmas
 
 import time
 import ./evidence { Evidence, Group, Sample }
+import ./index { Index }
 import ./rules { replaces, share_a_sample }
 
 // The number in a label such as W12.
@@ -74,7 +75,7 @@ pub fn Roster.leads_to(self, label: Label) -> List<Wolf> {
 }
 
 // A wolf from the previous grouping, and the positions of the groups that replace it.
-data Succession { wolf: Wolf, heirs: List<Int> }
+data Succession { wolf: Wolf, heirs: List<Size> }
 
 // Replaces the wolves with these groups. A wolf that carries on as one group keeps its label, and
 // if several become one, the oldest label stays. Every other label is retired.
@@ -138,8 +139,12 @@ pub fn Roster.relabel(edit self, evidence: Evidence, groups: [Group], date: time
       or any retired in @retirements { retired.wolf == earlier }
   }
 
-  successions =
-    @wolves.map(wolf => Succession { wolf, heirs: heirs(evidence, groups, wolf.samples) })
+  group_index = Index.of(groups)
+  retired_index = Index.of(@retirements.map(retired => retired.wolf.samples))
+  successions = @wolves.map(wolf => Succession {
+    wolf,
+    heirs: heirs(evidence, groups, group_index, wolf.samples),
+  })
 
   var wolves = List<Wolf>(), issued = @labels_issued
   for at, samples in groups {
@@ -174,7 +179,7 @@ pub fn Roster.relabel(edit self, evidence: Evidence, groups: [Group], date: time
     }
 
     label = kept_label(successions, at) else issue_label(edit issued)
-    var known_as = inherited_labels(successions, @retirements, at, samples)
+    var known_as = inherited_labels(successions, @retirements, retired_index, at, samples)
     known_as.add(label)
     wolves.push(Wolf { label, samples, known_as })
   }
@@ -190,7 +195,7 @@ pub fn Roster.relabel(edit self, evidence: Evidence, groups: [Group], date: time
       groups,
       wolves,
       retired,
-      heirs(evidence, groups, retired.wolf.samples),
+      heirs(evidence, groups, group_index, retired.wolf.samples),
     )
   }
 
@@ -216,7 +221,7 @@ spec fn inherits(labels: Set<Label>, earlier: Wolf) -> Bool {
 }
 
 // The group at this position replaces `earlier`, and no other does.
-spec fn is_sole_heir(evidence: Evidence, groups: [Group], at: Int, earlier: [Sample]) -> Bool {
+spec fn is_sole_heir(evidence: Evidence, groups: [Group], at: Size, earlier: [Sample]) -> Bool {
   opaque
 
   0 <= at < groups.size
@@ -248,7 +253,7 @@ spec fn was_left_with(retirements: [Retirement], label: Label, samples: [Sample]
 }
 
 // The label led to a wolf that the group at this position replaces.
-spec fn is_handed_to(successions: [Succession], label: Label, at: Int) -> Bool {
+spec fn is_handed_to(successions: [Succession], label: Label, at: Size) -> Bool {
   any each in successions { each.wolf.known_as.has(label) and each.heirs.has(at) }
 }
 
@@ -269,14 +274,15 @@ fn retire(successions: [Succession], wolves: [Wolf], date: time.Date) -> List<Re
 
 // A wolf is replaced by the groups that hold its samples. If none does, it's replaced by those that
 // its unresolved samples fit.
-fn heirs(evidence: Evidence, groups: [Group], samples: [Sample]) -> List<Int> {
+fn heirs(evidence: Evidence, groups: [Group], group_index: Index, samples: [Sample]) -> List<Size> {
+  proved require group_index.lists == groups
   claim every at, group in groups { result.has(at) == replaces(evidence, groups, group, samples) }
   claim every at in result { 0 <= at < groups.size }
   claim every at in 0..groups.size {
     (result == [at]) == is_sole_heir(evidence, groups, at, samples)
   }
 
-  var found = positions(groups, group => overlap(group, samples))
+  var found = group_index.holding(samples)
   prove if not found.is_empty() { share_a_sample(groups[found[0]], samples) }
   if found.is_empty() {
     found = positions(groups, group => samples.any(sample => evidence.fits(sample, group)))
@@ -286,12 +292,12 @@ fn heirs(evidence: Evidence, groups: [Group], samples: [Sample]) -> List<Int> {
   found
 }
 
-fn positions(groups: [Group], is_wanted: pure fn([Sample]) -> Bool) -> List<Int> {
+fn positions(groups: [Group], is_wanted: pure fn([Sample]) -> Bool) -> List<Size> {
   claim every at in result { 0 <= at < groups.size }
   claim every at, group in groups { result.has(at) == is_wanted(group) }
   claim result.all_distinct(at => at)
 
-  var found = List<Int>()
+  var found = List<Size>()
   for at, group in groups {
     invariant every i in found { 0 <= i < at }
 
@@ -301,9 +307,7 @@ fn positions(groups: [Group], is_wanted: pure fn([Sample]) -> Bool) -> List<Int>
   found
 }
 
-fn overlap(first: [Sample], second: [Sample]) -> Bool { first.any(sample => second.has(sample)) }
-
-fn kept_label(successions: [Succession], at: Int) -> Label? {
+fn kept_label(successions: [Succession], at: Size) -> Label? {
   claim if result is some(label) {
     any each in successions { each.wolf.label == label and each.heirs == [at] }
   }
@@ -320,9 +324,11 @@ fn kept_label(successions: [Succession], at: Int) -> Label? {
 fn inherited_labels(
   successions: [Succession],
   retirements: [Retirement],
-  at: Int,
+  retired_index: Index,
+  at: Size,
   samples: [Sample],
 ) -> Set<Label> {
+  proved require retired_index.lists == retirements.map(retired => retired.wolf.samples)
   claim every each in successions {
     if each.heirs.has(at) { inherits(result, each.wolf) }
   }
@@ -335,13 +341,37 @@ fn inherited_labels(
     is_handed_to(successions, label, at) or was_left_with(retirements, label, samples)
   }
 
-  var labels = Set<Label>()
+  var labels = labels_left_with(retirements, retired_index, samples)
   for succession in successions {
     if succession.heirs.has(at) { labels.add_all(succession.wolf.known_as) }
   }
 
-  for retirement in retirements {
-    if overlap(samples, retirement.wolf.samples) { labels.add_all(retirement.wolf.known_as) }
+  labels
+}
+
+fn labels_left_with(
+  retirements: [Retirement],
+  retired_index: Index,
+  samples: [Sample],
+) -> Set<Label> {
+  proved require retired_index.lists == retirements.map(retired => retired.wolf.samples)
+  claim every label: Label {
+    result.has(label) == was_left_with(retirements, label, samples)
+  }
+
+  var labels = Set<Label>()
+  sharing = retired_index.holding(samples)
+  prove every at, retired in retirements {
+    sharing.has(at) == share_a_sample(samples, retired.wolf.samples)
+  }
+
+  for done, at in sharing {
+    invariant every label: Label {
+      labels.has(label)
+        == any each in sharing[..done] { retirements[each].wolf.known_as.has(label) }
+    }
+
+    labels.add_all(retirements[at].wolf.known_as)
   }
 
   labels

@@ -5,7 +5,7 @@ proof fn one_position_is_sole_heir(
   evidence: Evidence,
   groups: [Group],
   earlier: [Sample],
-  found: [Int],
+  found: [Size],
 ) {
   require found.all_distinct(at => at), every at in found { 0 <= at < groups.size }
   require every at, group in groups { found.has(at) == replaces(evidence, groups, group, earlier) }
@@ -23,7 +23,7 @@ proof fn labeling_names_heirs(
   groups: [Group],
   wolves: [Wolf],
   retired: Retirement,
-  found: [Int],
+  found: [Size],
 ) {
   require wolves.size == groups.size, every at, wolf in wolves { wolf.samples == groups[at] }
   require wolves.all_distinct(wolf => wolf.label)
