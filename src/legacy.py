@@ -1,17 +1,26 @@
 """The Python side of legacy.stet. It only converts values: the rules are in wolf_register."""
+from functools import cache
+
 import wolf_register
 from stet import Animal, Link, Verdict
 
 LINKING_VERDICTS = {wolf_register.MATCHING: Verdict.matching, wolf_register.UNCLEAR: Verdict.unclear}
 
 
-def as_pairs(markers):
-    return [None if marker is None else (marker.first, marker.second) for marker in markers]
+@cache  # The same results come every day.
+def as_pairs(*lengths):
+    half = len(lengths) // 2
+    return list(map(as_pair, lengths[:half], lengths[half:]))
+
+
+@cache  # Results that share their pairs take less memory, and are quicker to compare.
+def as_pair(first, second):
+    return (first, second) if first else None
 
 
 def compare(fresh, others):
-    others = [as_pairs(markers) for markers in others]
-    return [links(as_pairs(markers), others) for markers in fresh]
+    others = [as_pairs(*lengths) for lengths in others]
+    return [links(as_pairs(*lengths), others) for lengths in fresh]
 
 
 def links(markers, others):
@@ -30,8 +39,8 @@ class OldRegister:
     def open():
         return OldRegister()
 
-    def file(self, sample, markers):
-        self.register.file(sample, as_pairs(markers))
+    def file(self, sample, lengths):
+        self.register.file(sample, as_pairs(*lengths))
 
     def withdraw(self, sample):
         self.register.withdraw(sample)

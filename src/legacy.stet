@@ -1,5 +1,5 @@
 // The older Python register, legacy/wolf_register.py. legacy.py connects this port to it.
-import ./markers { Markers }
+import ./markers { Lengths }
 
 // `unclear` means that two samples agree, but share too few markers to be called one animal.
 pub type Verdict = matching | unclear | conflicting
@@ -14,10 +14,11 @@ pub foreign type OldRegister
 // These calls only compute, and nothing else runs meanwhile, so they have no time limit.
 pub port Legacy {
   // Compares each fresh list with all of the others. Most pairs conflict, so those are left out.
-  compare(fresh: [Markers], others: [Markers]) readonly -> List<List<Link>>
+  // Every standing result crosses each day, and numbers cross far quicker than records.
+  compare(fresh: [Lengths], others: [Lengths]) readonly -> List<List<Link>>
 
   OldRegister.open() -> OldRegister
-  OldRegister.file(edit self, sample: Str, markers: Markers)
+  OldRegister.file(edit self, sample: Str, lengths: Lengths)
   OldRegister.withdraw(edit self, sample: Str)
   OldRegister.animals(self) readonly -> List<Animal>
 }

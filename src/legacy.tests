@@ -1,5 +1,5 @@
 // These tests call the real Python code.
-import ./markers
+import ./markers { lengths }
 
 const grey = "1/2 1/2 1/2 1/2 1/2 1/2 1/2"
 const brown = "1/2 1/2 1/2 1/2 1/2 1/2 3/3"
@@ -10,12 +10,12 @@ fn result_of(text: Str) -> markers.Markers {
 }
 
 fn links(first: Str, second: Str) -> List<Link> {
-  Legacy.compare([result_of(first)], [result_of(second)])[0]
+  Legacy.compare([lengths(result_of(first))], [lengths(result_of(second))])[0]
 }
 
 fn register_of(results: [(Str, Str)]) -> OldRegister {
   var register = OldRegister.open()
-  for (sample, text) in results { register.file(sample, result_of(text)) }
+  for (sample, text) in results { register.file(sample, lengths(result_of(text))) }
   register
 }
 
@@ -61,13 +61,16 @@ fn plain_verdict(first: Reading, second: Reading) -> Verdict {
 // Python doesn't say where two results differ, so that's worked out in Stet.
 test "two results conflict just when they differ at some marker" (first: Reading, second: Reading) {
   (ours, theirs) = (completed(first), completed(second))
-  expect Legacy.compare([ours], [theirs])[0].is_empty()
+  expect Legacy.compare([lengths(ours)], [lengths(theirs)])[0].is_empty()
     == markers.numbers(ours).any(number => markers.differ_at(ours, theirs, number))
 }
 
 // The register asks about a pair either way round, and among whatever else has changed that day.
 test "a verdict depends on its two results alone" (fresh: List<Reading>, others: List<Reading>) {
-  rows = Legacy.compare(fresh.map(each => completed(each)), others.map(each => completed(each)))
+  rows = Legacy.compare(
+    fresh.map(each => lengths(completed(each))),
+    others.map(each => lengths(completed(each))),
+  )
   expect rows == fresh.map(first => {
     List
       .filled_by(others.size, at => Link { other: at, verdict: plain_verdict(first, others[at]) })
@@ -93,7 +96,7 @@ test "a corrected sample keeps its animal" {
 test "a sample with too few markers waits for a better result" {
   var register = register_of([("a", "1/2 - - - - - -")])
   expect register.summary() == ""
-  register.file("a", result_of(grey))
+  register.file("a", lengths(result_of(grey)))
   expect register.summary() == "U1=a"
   register.withdraw("a")
   expect register.summary() == ""

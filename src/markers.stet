@@ -73,6 +73,20 @@ fn format_marker(marker: Marker) -> Text {
   "{marker.first}/{marker.second}{if marker.is_confirmed { "!" } else { "" }}"
 }
 
+// Each marker's first allele and then each one's second, with 0 where a marker wasn't read.
+pub type Lengths = List<Int>
+
+pub fn lengths(markers: Markers) -> Lengths {
+  claim result.size == 2 * markers.size
+  claim every at, marker in markers {
+    (result[at], result[markers.size + at])
+      == if marker is some(m) { (Int(m.first), Int(m.second)) } else { (0, 0) }
+  }
+
+  markers.map(marker => Int(marker?.first else 0))
+    + markers.map(marker => Int(marker?.second else 0))
+}
+
 pub fn count_read(markers: Markers) -> Int { markers.count(marker => marker is not none) }
 
 // The shorter and the longer allele at this marker, if it was read. Markers are numbered from 1.

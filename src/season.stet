@@ -1,6 +1,7 @@
 // Feeds the same winter to both registers.
 import time
 import ./legacy { Animal, OldRegister }
+import ./markers
 import ./register { Register }
 import ./winter { Notice }
 
@@ -20,7 +21,7 @@ pub fn replay(notices: [Notice]) -> Season {
 
     for notice in month {
       match notice.news {
-        :reported(read) => old_register.file(notice.sample, read)
+        :reported(read) => old_register.file(notice.sample, markers.lengths(read))
         :withdrawn => old_register.withdraw(notice.sample)
       }
     }

@@ -1,6 +1,6 @@
 // What the Python comparison has answered. Only proofs read this, so it takes no time or memory.
 import ./legacy { Legacy, Link, Verdict }
-import ./markers { Markers }
+import ./markers { Lengths, Markers }
 
 data Answer { fresh: List<Markers>, others: List<Markers>, links: List<List<Link>> }
 
@@ -50,8 +50,8 @@ pub fn Transcript.compare(
 ) -> List<List<Link>> {
   // All that's added is the answer that Python really gave.
   claim last Legacy.compare(asked, against) returned links
-    and asked == fresh
-    and against == others
+    and asked == all_lengths(fresh)
+    and against == all_lengths(others)
     and links == result
   claim @answers == old @answers + [Answer { fresh, others, links: result }]
 
@@ -65,7 +65,9 @@ pub fn Transcript.compare(
     }
   }
 
-  links = Legacy.compare(fresh, others)
+  links = Legacy.compare(all_lengths(fresh), all_lengths(others))
   @answers = proof_only(@answers + [Answer { fresh, others, links }])
   links
 }
+
+fn all_lengths(results: [Markers]) -> List<Lengths> { results.map(read => markers.lengths(read)) }
