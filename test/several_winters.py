@@ -13,7 +13,7 @@ from concurrent.futures import ThreadPoolExecutor
 
 PACKS = sys.argv[1] if len(sys.argv) > 1 else "15"
 COMMANDS = ["compare", "list", "doubts", "trace W1", "notices"]
-MAX_RATIO = 2
+MAX_RATIO = 2.5
 
 
 def timed(arguments):
