@@ -164,7 +164,6 @@ pub fn assess(register: Register) -> Doubts {
     }
   } by {
     prove wolves.has(each.wolf) and wolves.has(other) and not well_apart(each.wolf, other)
-    prove is_looked_into(each.wolf, other, wanted)
   }
 
   Doubts { firm, doubtful, strays: strays(register), reruns: to_run }
@@ -331,7 +330,6 @@ fn reruns(ledger: Ledger, wanted: Set<Request>) -> List<Rerun> {
   var all = List<Rerun>()
   standing = ledger.standing()
   for at, each in standing {
-    invariant all.all_distinct(rerun => rerun.sample)
     invariant every rerun in all {
       any done in standing[..at] { done.sample == rerun.sample }
     }

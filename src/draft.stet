@@ -131,7 +131,6 @@ pub fn Draft.place(edit self, evidence: Evidence, sample: Sample) -> Bool {
   spec before = @slots
   @replace(positions, joined)
   proof emptying_is_filtering(evidence, sample, before, @slots[..before.size])
-  prove @slots == @slots[..before.size] + [@slots[before.size]]
   true
 }
 

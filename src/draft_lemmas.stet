@@ -22,13 +22,9 @@ proof fn picking_is_filtering(
   last = slots.last() else return
   rest = slots[..slots.size - 1]
   if could_be(evidence, sample, last) {
-    prove positions.size > 0 and positions[positions.size - 1] == rest.size
     picking_is_filtering(evidence, sample, rest, positions[..positions.size - 1])
-    prove positions.map(at => slots[at])
-      == positions[..positions.size - 1].map(at => rest[at]) + [last]
   } else {
     picking_is_filtering(evidence, sample, rest, positions)
-    prove positions.map(at => slots[at]) == positions.map(at => rest[at])
   }
 }
 
@@ -75,12 +71,5 @@ proof fn joining_takes_whole_slots(
   require joined == positions.map(at => draft.slots[at]).flat_map(group => group) + [sample]
   claim every at, group in draft.slots {
     every member in group { joined.has(member) == positions.has(at) }
-  }
-
-  fitted = positions.map(at => draft.slots[at])
-  prove every member: Sample {
-    joined.has(member) == (member == sample or any at in positions { draft.slots[at].has(member) })
-  } by {
-    lemmas.flattening_keeps_samples(fitted, member)
   }
 }

@@ -1,5 +1,4 @@
 // What the comparison has said about each pair of samples.
-import ./grouping_lemmas
 import ./legacy { Verdict }
 import ./rules
 
@@ -102,9 +101,7 @@ pub fn Evidence.linked_to(
     decreases (@partners.keys().count(each => not linked.has(each)), waiting.size)
 
     if linked.has(sample) { continue }
-    spec before = linked
     linked.add(sample)
-    proof grouping_lemmas.setting_aside_leaves_fewer(before, linked, @partners.keys(), sample)
     others = @partners.get(sample) else continue
     for other in others {
       if @are_matching(sample, other) or earlier.has(pair(sample, other)) { waiting.push(other) }

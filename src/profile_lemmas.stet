@@ -6,6 +6,7 @@ proof fn counting_finds_four(first: Profile, second: Profile, found: List<Int>) 
   require found.all_distinct(number => number)
   claim (found.size >= 4) == differ_at_four(first, second)
 
+  // No list of different markers at which they differ can be longer than the one that has them all.
   prove every numbers: List<Int> {
     if numbers.all_distinct(number => number) and every number in numbers { found.has(number) } {
       numbers.size <= found.size
@@ -17,10 +18,4 @@ proof fn counting_finds_four(first: Profile, second: Profile, found: List<Int>) 
 
 pub proof fn apart_either_way(first: Profile, second: Profile) {
   claim well_apart(first, second) == well_apart(second, first)
-
-  prove every number: Int {
-    differ(first, second, number) == differ(second, first, number)
-  }
-
-  prove differ_at_four(first, second) == differ_at_four(second, first)
 }

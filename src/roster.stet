@@ -361,10 +361,6 @@ fn labels_left_with(
 
   var labels = Set<Label>()
   sharing = retired_index.holding(samples)
-  prove every at, retired in retirements {
-    sharing.has(at) == share_a_sample(samples, retired.wolf.samples)
-  }
-
   for done, at in sharing {
     invariant every label: Label {
       labels.has(label)
