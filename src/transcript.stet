@@ -70,4 +70,9 @@ pub fn Transcript.compare(
   links
 }
 
-fn all_lengths(results: [Markers]) -> List<Lengths> { results.map(read => markers.lengths(read)) }
+fn all_lengths(results: [Markers]) -> List<Lengths> {
+  claim result.size == results.size
+  claim every at, read in results { result[at] == markers.lengths(read) }
+
+  results.map(read => markers.lengths(read))
+}
