@@ -69,9 +69,12 @@ from run to run if new rows have later dates than those that have been run. Othe
 another wolf in the next run, with no warning.
 
 The exit code is 1 for a mistake in the file or a label that was never issued, 2 for a wrong command
-line or a file that can't be read, and 3 if output was lost. A winter of Scandinavia's size
-(`--packs 70`, with 2,700 samples) takes about 25 seconds. Twice the samples take about four times
-as long.
+line or a file that can't be read, and 3 if output was lost.
+
+A winter of Scandinavia's size (`--packs 70`, with 2,700 samples) takes 6 to 8 seconds. Twice the
+samples take about four times as long. A file with four such winters takes about 95 seconds, or 110
+for `compare`, which also runs the old register. Most of that is Python comparing each result with
+all of the others, which takes 70 seconds even if the standing results are dated on one day.
 
 ## How samples are grouped
 
@@ -220,3 +223,5 @@ those that its samples fit. If there are none of those either, its label may lea
 
 The random tests use winters of up to 40 samples that are made to be ambiguous, and invented ones of
 two packs. test/national_winter.py checks the built program's output on 2,700 samples.
+test/several_winters.py times every command on four smaller winters, and slow/national_winters.sh does
+so at full size.
