@@ -1,14 +1,5 @@
 # Notes
 
-## Open questions
-- Should "Poor samples may hide more" also follow a range? For now it's only said if the range's ends
-  are equal. So `--seed 19`, with 28 wolves, gets "The doubts allow 26 to 27" and no such warning,
-  though the missing wolf's sample is asked for.
-- Should `1/1` against `2/2` count for less too? Both could be a `1/2` wolf that lost a different
-  allele each time. For now it's a clear difference, so two samples of each make two firm wolves.
-- How should the lab say that a marker can't be read? `-!` is a mistake, so for now a poor sample's
-  gaps are asked for until it gets a sixth marker or is withdrawn.
-
 ## Rules that must always hold
 1. No sample is counted for two wolves.
 2. Two samples that conflict are never in the same wolf.

@@ -61,20 +61,10 @@ prints the `!` and `doubts` goes by it, but it changes nothing in `list`, `compa
 
 **Give each sample a name of its own, and always spell it the same way.** Names that differ only in
 capitals, such as S1 and s1 or Åsen and åsen, are a mistake in the file, even if one was withdrawn.
-The message gives both names, and the first line with the second spelling. Any other mistyped or
-reused name goes unnoticed: a mistyped one is a new sample, and a reused one replaces a result.
-
-**Date each notice by the day that it arrived.** Nothing is saved between runs, so labels only last
-from run to run if new rows have later dates than those that have been run. Otherwise W2 may be
-another wolf in the next run, with no warning.
+The message gives both names, and the first line with the second spelling.
 
 The exit code is 1 for a mistake in the file or a label that was never issued, 2 for a wrong command
 line or a file that can't be read, and 3 if output was lost.
-
-A winter of Scandinavia's size (`--packs 70`, with 2,700 samples) takes 6 to 8 seconds. Twice the
-samples take about four times as long. A file with four such winters takes about 95 seconds, or 110
-for `compare`, which also runs the old register. Most of that is Python comparing each result with
-all of the others, which takes 70 seconds even if the standing results are dated on one day.
 
 ## How samples are grouped
 
@@ -103,10 +93,6 @@ The range runs from the number of firm wolves to the number of all wolves plus t
 those are equal, the report says "The count isn't in doubt." But if a standing sample is *poor*, with
 one to five markers read, it says "Poor samples may hide more."
 
-**The range is no guarantee.** A wolf may leave no sample, or only poor ones that agree with another
-wolf. A wrong result may not have been caught yet. And three samples can lose the same allele, which
-can make two firm wolves of one animal.
-
 **Doubtful wolves.** Markers are numbered from 1, and a wolf's *profile* combines its samples'
 markers. Where one wolf has the same allele twice, and another has that allele and a different one,
 the first *may have lost an allele*, unless three or more of its samples have that marker, or one has
@@ -131,6 +117,51 @@ reading is never one of them.
 - Where they don't differ, the doubtful wolf's most complete sample, for the markers that it lacks.
 - A sample that fits several wolves, for the markers at which their profiles differ.
 - Every stray and every poor sample, for the markers that it lacks.
+
+## Limits
+
+**Some mistakes in a file go unnoticed.**
+- A mistyped name is taken for a new sample, unless only its capitals are wrong. A name that's used
+  for a second sample replaces the first one's result.
+- Any date is accepted, so a row with a mistyped later year, such as 2062, outranks every correction.
+- A file that's cut off inside its last allele is accepted, so `174/178` may be read as `174/17`.
+
+**A label may not always mean the same animal.**
+- Nothing is saved between runs. Labels only last from run to run if new rows have later dates than
+  those that have been run. Otherwise W2 may be another wolf in the next run, with no warning.
+- A label follows its samples, and not their markers. So it stays with a swapped tube when the result
+  is corrected. If a wolf's only sample is withdrawn and reported under a new name, even on the same
+  day, the old label leads to no wolf.
+
+**The count may be too high or too low.**
+- A sample with six markers or more that matches nothing is a wolf of its own, even if nothing
+  conflicts with it.
+- A tangled sample isn't counted as a wolf. So five samples in a ring, each matching its neighbors
+  and conflicting with the other two, are two wolves and an unresolved sample. With six or more
+  linked samples, one can rarely stay tangled though a better grouping exists.
+
+**The range is no guarantee.**
+- A wolf may leave no sample, or only poor ones that agree with another wolf. A wrong result may not
+  have been caught yet.
+- "Poor samples may hide more" is never said after a range, though the truth can lie above it.
+  `tmp/main doubts --seed 19` allows 26 to 27 wolves, and that winter has 28.
+- Three samples can lose the same allele, which can make two firm wolves of one animal.
+- `1/1` against `2/2` is a clear difference, though both could come from a `1/2` wolf that lost a
+  different allele each time. So two samples of each make two firm wolves.
+- The range can depend on the samples' names, since names settle ties in the order in which wolves
+  and strays are taken.
+
+**The lab can't mark a marker as unreadable.** A poor sample's missing markers are asked for until it
+gets a sixth marker or is withdrawn.
+
+**A cause can be named twice.** Two rows for one sample on one day are both named, as in "W2 merged
+into W1 when b was revised and b was revised".
+
+**A file of several winters takes minutes.** One winter of Scandinavia's size (`--packs 70`, with 2,700
+samples) takes 6 to 8 seconds, and twice the samples take about four times as long. A file with four
+such winters takes about 95 seconds, or 110 for `compare`, which also runs the old register. Most of
+that is Python comparing each result with all of the others, which takes 70 seconds even if the
+standing results are dated on one day.
 
 ## What's proved
 
@@ -201,7 +232,7 @@ those that its samples fit. If there are none of those either, its label may lea
 - The Python code and its glue, including that a verdict depends on its two results alone.
 - That no sample is tangled without need. The proofs allow a wolf to go uncounted while the samples
   that fit it are given to others. The tests rule that out for every set of five samples, and for
-  chains of up to seven. With more, the search sometimes misses the better grouping (NOTES.md).
+  chains of up to seven. With more, the search sometimes misses the better grouping.
 - That the order of arrival doesn't change the wolves. The proofs stop short of two things that it
   needs: that samples are ranked by completeness and then by name, and that the grouping ignores
   their numbers.
