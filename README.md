@@ -1,28 +1,35 @@
 # One Wolf or Two
 
-Counts wolves from the genetic markers in their droppings, in two ways.
+This program counts wolves from the genetic markers in their droppings. A lab's results are often
+incomplete, and some are later corrected or withdrawn, so it can be hard to tell whether two samples
+came from one wolf or two. The program counts them in two ways.
 
 - **The old register** is in Python (legacy/wolf_register.py). It attaches each sample to the first
   plausible animal, and never looks again. Its labels are U1, U2 and so on.
 - **The new register** keeps the Python comparison of markers, but regroups the samples whenever
   results arrive, improve or are withdrawn. Its labels are W1, W2 and so on.
 
-The command feeds both the same winter, matches up their animals by the samples that they share,
-and reports where and why the head counts differ.
+It feeds both the same winter, matches up their animals by the samples that they share, and reports
+where and why the head counts differ. It can also say how sure the new count is, and what the lab
+should run again. Read [the limits](#limits) before you rely on a count.
 
 ## Running it
 
-Build it with `stet build`, which needs Python 3.11 or later and a C compiler. Then:
+You need Stet, Python 3.11 or later and a C compiler. From the project's top folder, build the program
+and compare the two registers on a small winter:
 
-    tmp/main                                     # compare the registers on an invented winter
-    tmp/main --seed 7 --packs 10                 # another winter, with more wolves
-    tmp/main list                                # wolves, unresolved samples and retired labels
-    tmp/main doubts                              # how sure the count is, and what to run again
-    tmp/main trace W14                           # what became of one label
-    tmp/main notices                             # the invented winter, as CSV
-    tmp/main compare --file examples/small.csv   # a winter of your own
+    stet build
+    tmp/main compare --file examples/small.csv
 
-The last of those prints, among other things:
+The report begins with the two counts and the animals behind the difference:
+
+    The old register counts 3 wolves. The new one counts 4, and leaves 2 samples unresolved.
+
+    Head counts at the end of each month
+               old  new  difference
+      2026-11    3    3           0
+      2026-12    4    5          +1
+      2027-01    3    4          +1
 
     Where they differ
       +2 U1 is 3 wolves: W4, W5 and W7
@@ -34,59 +41,88 @@ The last of those prints, among other things:
         U2 -> W2  road
         U3 -> W2  ford
 
-A file has a row for each notice from the lab. A result lists the same markers in the same order,
-each as two allele lengths, or `-` if it couldn't be read. It replaces the sample's earlier result.
+Every command takes `--file`. Without it, the program invents a winter:
 
-    date,sample,result
-    2026-11-02,bog,120/124 98/98 141/145 202/206 88/92 160/160 - -
-    2027-01-04,bog,withdrawn
-
-**To enter a rerun,** give the markers that came back, and write `*` for each of the others:
-
-    2026-11-02,bog,120/124 98/98 141/145 202/206 88/92 160/160 - -
-    2027-01-25,bog,* * * * * * 131/135 *
-
-Now bog has its first six markers and the seventh, and the eighth is still unread. A `*` stands for
-that marker in the sample's last result, by date and then by the file's order. Don't write `-` for a
-marker that wasn't run, since that wipes it. A `*` is a mistake in a sample's first result, and in
-its first after a withdrawal. `tmp/main notices --file FILE` prints the rows filled in.
-
-**If the lab has confirmed a reading,** write `!` after it:
-
-    2027-02-08,bog,* * * * * * 131/135! *
-
-A row that only repeats a reading settles nothing, since it may be a copy. A `*` keeps the `!`, and
-alleles that are written again without it lose it. `-!`, `*!` and `1/2!!` are mistakes. `notices`
-prints the `!` and `doubts` goes by it, but it changes nothing in `list`, `compare` or `trace`.
-
-**Give each sample a name of its own, and always spell it the same way.** Names that differ only in
-capitals, such as S1 and s1 or Åsen and åsen, are a mistake in the file, even if one was withdrawn.
-The message gives both names, and the first line with the second spelling.
+    tmp/main                       # compare the registers
+    tmp/main --seed 7 --packs 10   # do the same for another winter, with more wolves
+    tmp/main list                  # list the wolves, unresolved samples and retired labels
+    tmp/main doubts                # say how sure the count is, and what to run again
+    tmp/main trace W14             # show what became of one label
+    tmp/main notices               # print the winter as a file
 
 The exit code is 1 for a mistake in the file or a label that was never issued, 2 for a wrong command
 line or a file that can't be read, and 3 if output was lost.
 
+## Writing a file
+
+A winter is a CSV file with a row for each *notice* from the lab, which gives a sample's result or
+withdraws it. This is examples/reruns.csv:
+
+    date,sample,result
+    2026-11-02,bog,120/124 98/98 141/145 202/206 88/92 160/160 - -
+    2026-12-21,moose,120/120 102/102 145/145 206/206 92/92 164/164 - -
+    2027-01-04,moose,withdrawn
+    2027-01-25,bog,* * * * * * 131/135 *
+    2027-02-08,bog,* * * * * * 131/135! *
+
+**Every result lists the same markers in the same order.** Each is two allele lengths, either way
+round, or `-` if it couldn't be read. A result replaces the sample's earlier one, and *stands* until
+it's replaced or withdrawn. Withdrawing a sample that has no standing result is a mistake. A withdrawn
+sample may be reported again.
+
+**Date each notice by the day that it arrived.** Rows may come in any order of dates, and within a day
+the later row wins.
+
+**Give each sample a one-word name of its own, and always spell it the same way.** Names that differ
+only in capitals, such as S1 and s1 or Åsen and åsen, are a mistake, even if one was withdrawn. The
+message gives both names, and the first line with the second spelling.
+
+**To enter a rerun,** give the markers that came back, and write `*` for each of the others. A `*`
+stands for that marker, read or not, in the sample's last result, by date and then by the file's
+order. So after 25 January, bog has its first seven markers, and the eighth is still unread. Don't
+write `-` for a marker that wasn't run, since that wipes it. A `*` is a mistake in a sample's first
+result, and in its first after a withdrawal. This prints the rows filled in:
+
+    tmp/main notices --file examples/reruns.csv
+
+**If the lab has confirmed a reading,** write `!` after it, as in the last row. A row that only
+repeats a reading settles nothing, since it may be a copy. A `*` keeps the `!`, and alleles that are
+written again without it lose it. `-!`, `*!` and `1/2!!` are mistakes. `notices` prints the `!` and
+`doubts` goes by it, but it changes nothing in `list`, `compare` or `trace`.
+
 ## How samples are grouped
 
 Two samples *conflict* if they differ at a marker that both have. Otherwise they *match* if they
-share six markers or more. A sample *fits* a wolf if it matches one of its samples and conflicts
-with none. The most complete samples are placed first. A sample is *tangled* if it can't be placed
-without some sample fitting two wolves. The register then looks for an order that tangles fewer.
+share six markers or more. A sample with fewer than six starts no wolf in either register. A sample
+*fits* a wolf if it matches one of its samples and conflicts with none. Two wolves are *distinct* if a
+sample of one conflicts with a sample of the other.
+
+The new register places the most complete samples first, and takes equally complete ones by name. It
+leaves a sample *unresolved* if it has too few markers, fits two distinct wolves, or is tangled. A
+sample is *tangled* if it can't be placed without some sample fitting two wolves. The register then
+looks for an order that tangles fewer.
+
+A wolf keeps its label while it gains or loses samples. In a merge the oldest label stays, and the
+others are *retired*. In a split the label is retired, and each part gets a new one or that of the
+wolf it joins. A label that nothing replaced leads to no wolf, as when its only sample is withdrawn
+or tangled.
 
 ## How sure the count is
 
-`tmp/main doubts` gives the count as a range, with the reasons and the samples that would settle it:
+    tmp/main doubts --file examples/doubts.csv
 
-    The register counts 5 wolves. The doubts allow 4 to 6.
+This gives the count as a range, with the reasons and the samples that would settle it:
+
+    The register counts 3 wolves. The doubts allow 2 to 4.
 
     1 doubtful wolf
-      W3  may be W1 (no difference) or W2 (marker 7)
+      W3  may be W1 (marker 7)
 
     1 stray sample
       fen  may be another wolf
 
     2 samples to run again
-      bog  markers 7 8
+      bog  marker 7
       fen  markers 4 5 6 7 8
 
 The range runs from the number of firm wolves to the number of all wolves plus the extra strays. If
