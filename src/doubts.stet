@@ -1,20 +1,18 @@
 // How sure the head count is, and which samples would settle it.
 part doubts_lemmas
 
-import ./evidence { Evidence, Sample }
+import ./evidence { Sample }
 import ./grouping_lemmas
 import ./ledger { Ledger, Standing }
 import ./markers
 import ./profile { Profile, differ, well_apart }
 import ./register { Register }
 import ./rules
+import ./selection { keep_apart }
+import ./strays { Stray, find_strays, is_stray }
 
 // `may_be` has the firm wolves that this one isn't well apart from.
 pub data Doubtful { wolf: Profile, may_be: List<Profile> }
-
-// A sample that can't be any of the wolves. `same_as` is none if it's extra, and may be another
-// wolf.
-pub data Stray { sample: Sample, same_as: Sample? }
 
 // A sample for the lab to run again, and the numbers of the markers that are wanted.
 pub data Rerun { sample: Sample, numbers: List<Int> }
@@ -166,7 +164,7 @@ pub fn assess(register: Register) -> Doubts {
     prove wolves.has(each.wolf) and wolves.has(other) and not well_apart(each.wolf, other)
   }
 
-  Doubts { firm, doubtful, strays: strays(register), reruns: to_run }
+  Doubts { firm, doubtful, strays: find_strays(register), reruns: to_run }
 }
 
 fn doubtful_wolves(wolves: [Profile], firm: [Profile]) -> List<Doubtful> {
@@ -186,96 +184,6 @@ pub fn Doubts.fewest(self) -> Int { @firm.size }
 
 pub fn Doubts.most(self) -> Int {
   @firm.size + @doubtful.size + @strays.count(stray => stray.same_as is none)
-}
-
-// The strays, with the most complete first.
-fn strays(register: Register) -> List<Stray> {
-  claim every sample: Sample {
-    result.any(stray => stray.sample == sample) == strays_from_all(register, sample)
-  }
-
-  claim every stray in result {
-    every wolf in register.roster.wolves { not wolf.samples.has(stray.sample) }
-  }
-
-  claim are_sorted_out(register.evidence, result)
-
-  found = register.ledger.ranked().filter(each => is_stray(register, each))
-  sort_out(register.evidence, found.map(each => each.sample))
-}
-
-// The sample stands, has a marker, and conflicts with a sample of every wolf.
-spec fn strays_from_all(register: Register, sample: Sample) -> Bool {
-  opaque
-
-  register.ledger.result(sample) is some(read)
-    and read.any(marker => marker is not none)
-    and every wolf in register.roster.wolves {
-      any other in wolf.samples { rules.conflict(register.evidence, sample, other) }
-    }
-}
-
-// No sample conflicts with its own wolf, so a stray is always unresolved.
-fn is_stray(register: Register, standing: Standing) -> Bool {
-  claim if register.ledger.result(standing.sample) == standing.markers {
-    result == strays_from_all(register, standing.sample)
-  }
-
-  markers.count_read(standing.markers) > 0 and register.roster.wolves.all(wolf => {
-    wolf.samples.any(other => register.evidence.are_conflicting(standing.sample, other))
-  })
-}
-
-// No two extra strays could be one animal, and any other could be the extra one that it names.
-spec fn are_sorted_out(evidence: Evidence, all: [Stray]) -> Bool {
-  every stray in all {
-    if stray.same_as is some(extra) {
-      all.has(Stray { sample: extra, same_as: none })
-        and not rules.conflict(evidence, stray.sample, extra)
-    } else {
-      every other in all {
-        if other.same_as is none and other != stray {
-          rules.conflict(evidence, stray.sample, other.sample)
-        }
-      }
-    }
-  }
-}
-
-fn sort_out(evidence: Evidence, samples: [Sample]) -> List<Stray> {
-  claim result.map(stray => stray.sample) == samples
-  claim are_sorted_out(evidence, result)
-
-  extra = keep_apart(samples, (sample, earlier) => evidence.are_conflicting(sample, earlier))
-
-  // An extra one conflicts with all of the others, so it finds none.
-  samples.map(sample => Stray {
-    sample,
-    same_as: extra.first_where(
-      other => other != sample and not evidence.are_conflicting(sample, other)
-    ),
-  })
-}
-
-// Takes the items in order, and keeps each one that's apart from all of those kept before it.
-fn keep_apart<T: Copy + Equal>(items: [T], are_apart: pure fn(T, T) -> Bool) -> List<T> {
-  claim every item in result { items.has(item) }
-  claim every item in items {
-    result.has(item) or any other in result { not are_apart(item, other) }
-  }
-
-  claim every i, later in result {
-    every j, earlier in result {
-      if j < i { are_apart(later, earlier) }
-    }
-  }
-
-  var kept = List<T>()
-  for item in items {
-    if kept.all(earlier => are_apart(item, earlier)) { kept.push(item) }
-  }
-
-  kept
 }
 
 // What the doubtful wolves, the unresolved samples and the poor ones call for.

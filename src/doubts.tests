@@ -23,15 +23,8 @@ test "of two wolves that are close, the one with fewer samples is doubtful" {
   expect after("a:1111111 b:1111112 c:1111112").summary() == "1=[2]"
 }
 
-test "a stray has to conflict with every wolf, but with just one sample of each" {
-  wolves = "a:1111111 b:111111- c:2222222"
-  expect after("{wolves} x:------2").strays.is_empty()
-  expect after("{wolves} x:------3").strays == [Stray { sample: 3, same_as: none }]
-}
-
-test "a stray is extra if it only agrees with one that isn't" {
+test "only the extra strays raise the top of the range" {
   found = after("a:111---- b:-11---- c:2------")
-  expect found.strays.map(stray => stray.same_as) == [none, 0, none]
   expect (found.fewest(), found.most()) == (0, 2)
 }
 

@@ -1,6 +1,6 @@
 // Puts the registers' answers into words.
 import unicode
-import ./doubts { Doubtful, Doubts, Stray, assess }
+import ./doubts { Doubtful, Doubts, assess }
 import ./evidence { Sample }
 import ./invent { Invented }
 import ./markers
@@ -8,6 +8,7 @@ import ./matchup { Match }
 import ./register { Reason, Register }
 import ./roster { Label, Retirement, Wolf, format_label }
 import ./season { Season }
+import ./strays { Stray }
 
 const pairs_per_line = 8
 
