@@ -1,7 +1,8 @@
 // Puts the registers' answers into words.
 import unicode
-import ./doubts { Doubtful, Doubts, assess }
+import ./doubts { Doubts, assess }
 import ./evidence { Sample }
+import ./firmness { Doubtful }
 import ./invent { Invented }
 import ./markers
 import ./matchup { Match }

@@ -1,8 +1,8 @@
 // What the lab should run again to settle the doubts.
 part reruns_lemmas
 
-import ./doubts { Doubtful }
 import ./evidence { Sample }
+import ./firmness { Doubtful }
 import ./grouping_lemmas
 import ./ledger { Ledger, Standing }
 import ./markers
