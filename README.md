@@ -255,8 +255,8 @@ those that its samples fit. If there are none of those either, its label may lea
 - For each such pair, the lab is asked for a sample of one wolf or the other. That it's asked for the
   right markers is only tested. This proof assumes two things of Python: results that differ nowhere
   don't conflict, and they match if one is complete and the other has enough markers.
-- The lab is asked for every marker that a poor sample lacks. While one stands, the sentence that's
-  chosen for the report is never "The count isn't in doubt."
+- The lab is asked for every marker that a poor sample lacks. While one stands, the count is never
+  judged to be beyond doubt. Putting that judgment into words is only tested.
 - A withdrawn sample is never asked for, and nor is a confirmed reading. No report asks for a sample
   twice, or with no markers.
 - The strays are just the standing samples that have a marker and conflict with every wolf, and none

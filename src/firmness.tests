@@ -39,5 +39,5 @@ test "one animal is one firm wolf, if up to three alleles are each lost once or 
     }
   }
 
-  expect assess(Register.after(on_one_day(results))).fewest() == 1
+  expect assess(Register.after(on_one_day(results))).firm.size == 1
 }

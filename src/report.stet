@@ -1,10 +1,8 @@
 // Puts the registers' answers into words.
 import unicode
-import ./doubts { Doubts, assess }
-import ./evidence { Sample }
+import ./doubts { Certainty, assess }
 import ./firmness { Doubtful }
 import ./invent { Invented }
-import ./markers
 import ./matchup { Match }
 import ./register { Reason, Register }
 import ./roster { Label, Retirement, Wolf, format_label }
@@ -125,9 +123,9 @@ pub fn listing(register: Register) -> Text {
 // them.
 pub fn doubts(register: Register) -> Text {
   found = assess(register)
-  range = certainty(register, found)
+  count = register.roster.wolves.size.with_noun("wolf", "wolves")
   [
-    "The register counts {register.roster.wolves.size.with_noun("wolf", "wolves")}. {range}\n",
+    "The register counts {count}. {how_sure(found.certainty)}\n",
     section(
       found.doubtful.size.with_noun("doubtful wolf", "doubtful wolves"),
       found.doubtful.sorted_by(each => each.wolf.label).map(each => doubtful_row(each)),
@@ -145,20 +143,18 @@ pub fn doubts(register: Register) -> Text {
   ].join("\n")
 }
 
-fn certainty(register: Register, found: Doubts) -> Text {
-  claim if result == "The count isn't in doubt." {
-    every sample: Sample {
-      not (register.ledger.result(sample) is some(read) and markers.is_poor(read))
-    }
+fn how_sure(certainty: Certainty) -> Text {
+  match certainty {
+    :not_in_doubt => "The count isn't in doubt."
+    :poor_samples_may_hide_more => "Poor samples may hide more."
+    :range(fewest, most) => "The doubts allow {fewest.with_commas()} to {most.with_commas()}."
   }
+}
 
-  if found.fewest() != found.most() {
-    "The doubts allow {found.fewest().with_commas()} to {found.most().with_commas()}."
-  } else if register.ledger.standing().any(each => markers.is_poor(each.markers)) {
-    "Poor samples may hide more."
-  } else {
-    "The count isn't in doubt."
-  }
+test how_sure {
+  :not_in_doubt               => "The count isn't in doubt."
+  :poor_samples_may_hide_more => "Poor samples may hide more."
+  :range(999, 1001)           => "The doubts allow 999 to 1,001."
 }
 
 fn doubtful_row(doubtful: Doubtful) -> List<Text> {

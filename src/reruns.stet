@@ -9,13 +9,13 @@ import ./markers
 import ./profile { Profile, differ, well_apart }
 import ./register { Register }
 import ./rules
-import ./strays { is_stray }
+import ./strays { Stray }
 
 // A sample for the lab to run again, and the numbers of the markers that are wanted.
 pub data Rerun { sample: Sample, numbers: List<Int> }
 
 // One marker of one sample. Several doubts may call for the same one.
-pub data Request { sample: Sample, number: Int }
+data Request { sample: Sample, number: Int }
 
 // What a proof can't know of Python: results that differ nowhere don't conflict, and if one is
 // complete and the other has enough markers, they match.
@@ -65,34 +65,45 @@ pub spec fn ask_for_nothing_confirmed(ledger: Ledger, all: [Rerun]) -> Bool {
   }
 }
 
-pub spec fn asks_for(all: [Rerun], request: Request) -> Bool {
+spec fn asks_for(all: [Rerun], request: Request) -> Bool {
   any rerun in all {
     rerun.sample == request.sample and rerun.numbers.has(request.number)
   }
 }
 
-// The sample stands, is poor, and lacks this marker.
-pub spec fn is_poor_gap(ledger: Ledger, request: Request) -> Bool {
+// The sample stands, and lacks this marker.
+spec fn is_gap(ledger: Ledger, request: Request) -> Bool {
   ledger.result(request.sample) is some(read)
-    and markers.is_poor(read)
     and 1 <= request.number <= read.size
     and markers.alleles(read, request.number) is none
 }
 
-pub fn choose_reruns(register: Register, wolves: [Profile], doubtful: [Doubtful]) -> List<Rerun> {
+// The lab is asked for every marker that this sample lacks.
+pub spec fn ask_to_complete(ledger: Ledger, all: [Rerun], sample: Sample) -> Bool {
+  every request: Request {
+    if request.sample == sample and is_gap(ledger, request) { asks_for(all, request) }
+  }
+}
+
+pub fn choose_reruns(
+  register: Register,
+  wolves: [Profile],
+  doubtful: [Doubtful],
+  strays: [Stray],
+  poor: [Sample],
+) -> List<Rerun> {
   proved require every each in doubtful {
     every firm in each.may_be { may_be_one_wolf(register, each.wolf, firm) }
   }
 
   claim if verdicts_follow_markers(register) { ask_about_each_doubt(result, doubtful) }
-  claim every request: Request {
-    if is_poor_gap(register.ledger, request) { asks_for(result, request) }
-  }
-
+  claim every sample in poor { ask_to_complete(register.ledger, result, sample) }
   claim ask_once_for_what_stands(register.ledger, result)
   claim ask_for_nothing_confirmed(register.ledger, result)
 
-  wanted = requests(register, wolves, doubtful)
+  incomplete = Set.of(poor + strays.map(stray => stray.sample))
+  var wanted = wolf_requests(doubtful)
+  wanted.extend(sample_requests(register, wolves, incomplete))
   all = by_sample(register.ledger, wanted)
   proof looking_into_asks_the_lab(register, doubtful, wanted, all)
   all
@@ -122,24 +133,13 @@ spec fn is_looked_into(doubtful: Profile, firm: Profile, wanted: Set<Request>) -
     or any request in wanted { is_about(request, doubtful) or is_about(request, firm) }
 }
 
-// What the doubtful wolves, the unresolved samples and the poor ones call for.
-fn requests(register: Register, wolves: [Profile], doubtful: [Doubtful]) -> Set<Request> {
+// What would show whether each doubtful wolf is a firm one.
+fn wolf_requests(doubtful: [Doubtful]) -> Set<Request> {
   claim every each in doubtful {
     every firm in each.may_be { is_looked_into(each.wolf, firm, result) }
   }
 
-  claim every request: Request {
-    if is_poor_gap(register.ledger, request) { result.has(request) }
-  }
-
   var wanted = Set<Request>()
-  placed = register.placed()
-  for each in register.ledger.standing() {
-    if placed.has(each.sample) { continue }
-    wanted.extend(to_place(register, wolves, each))
-    if is_stray(register, each) { wanted.extend(to_complete(each)) }
-  }
-
   for at, each in doubtful {
     for next, firm in each.may_be {
       invariant every done in doubtful[..at] {
@@ -154,8 +154,84 @@ fn requests(register: Register, wolves: [Profile], doubtful: [Doubtful]) -> Set<
     }
   }
 
-  wanted.extend(to_complete_poor(register.ledger))
   wanted
+}
+
+// What would show whether a doubtful wolf is this firm one.
+fn to_settle(doubtful: Profile, firm: Profile) -> List<Request> {
+  claim well_apart(doubtful, firm) or has_nothing_to_run(doubtful, firm) or not result.is_empty()
+  claim every request in result { is_about(request, doubtful) or is_about(request, firm) }
+
+  differences = doubtful.differences(firm)
+  if differences.is_empty() { return to_complete(doubtful.most_complete()) }
+  differences.flat_map(number => {
+    weak_readings(doubtful, firm, number) + weak_readings(firm, doubtful, number)
+  })
+}
+
+// The wolf's readings of this marker, if nothing bears them out or they may have lost an allele.
+fn weak_readings(wolf: Profile, other: Profile, number: Int) -> List<Request> {
+  claim every request in result { is_about(request, wolf) }
+  claim if differ(wolf, other, number) and result.is_empty() {
+    profile.is_borne_out(wolf, number) and not profile.may_have_lost(wolf, other, number)
+  }
+
+  if wolf.is_borne_out_at(number) and not wolf.may_have_lost_at(other, number) { return [] }
+  wolf.readings(number).map(each => Request { sample: each.sample, number })
+}
+
+// What the `incomplete` samples lack, and what would place the unresolved ones.
+fn sample_requests(
+  register: Register,
+  wolves: [Profile],
+  incomplete: Set<Sample>,
+) -> List<Request> {
+  claim every request: Request {
+    if incomplete.has(request.sample) and is_gap(register.ledger, request) { result.has(request) }
+  }
+
+  var wanted = List<Request>()
+  placed = register.placed()
+  standing = register.ledger.standing()
+  for at, each in standing {
+    invariant every done in standing[..at] {
+      every request: Request {
+        if request.sample == done.sample
+            and incomplete.has(done.sample)
+            and is_gap(register.ledger, request) {
+          wanted.has(request)
+        }
+      }
+    }
+
+    if incomplete.has(each.sample) { wanted.extend(to_complete(each)) }
+    if not placed.has(each.sample) { wanted.extend(to_place(register, wolves, each)) }
+  }
+
+  wanted
+}
+
+// The markers that would choose between the wolves that a sample fits, if it fits several.
+fn to_place(register: Register, wolves: [Profile], standing: Standing) -> List<Request> {
+  :fits_several(labels) = register.reason(standing.sample) else return []
+  fitted = wolves.filter(wolf => labels.has(wolf.label))
+  markers.numbers(standing.markers)
+    .filter(number => profile.any_differ_at(fitted, number))
+    .map(number => Request { sample: standing.sample, number })
+}
+
+fn to_complete(standing: Standing) -> List<Request> {
+  claim result.is_empty() == markers.is_complete(standing.markers)
+  claim every request: Request {
+    result.has(request)
+      == (request.sample == standing.sample
+        and 1 <= request.number <= standing.markers.size
+        and markers.alleles(standing.markers, request.number) is none)
+  }
+
+  markers.numbers(standing.markers)
+    .filter(number => not markers.is_read(standing.markers, number))
+    .map(number => Request { sample: standing.sample, number })
 }
 
 spec fn ask_for_all_that_is_open(ledger: Ledger, all: [Rerun], wanted: Set<Request>) -> Bool {
@@ -204,60 +280,4 @@ fn wanted_of(standing: Standing, wanted: Set<Request>) -> List<Int> {
   markers.numbers(standing.markers)
     .filter(number => wanted.has(Request { sample: standing.sample, number }))
     .filter(number => not markers.is_confirmed(standing.markers, number))
-}
-
-// What would show whether a doubtful wolf is this firm one.
-fn to_settle(doubtful: Profile, firm: Profile) -> List<Request> {
-  claim well_apart(doubtful, firm) or has_nothing_to_run(doubtful, firm) or not result.is_empty()
-  claim every request in result { is_about(request, doubtful) or is_about(request, firm) }
-
-  differences = doubtful.differences(firm)
-  if differences.is_empty() { return to_complete(doubtful.most_complete()) }
-  differences.flat_map(number => {
-    weak_readings(doubtful, firm, number) + weak_readings(firm, doubtful, number)
-  })
-}
-
-// The wolf's readings of this marker, if nothing bears them out or they may have lost an allele.
-fn weak_readings(wolf: Profile, other: Profile, number: Int) -> List<Request> {
-  claim every request in result { is_about(request, wolf) }
-  claim if differ(wolf, other, number) and result.is_empty() {
-    profile.is_borne_out(wolf, number) and not profile.may_have_lost(wolf, other, number)
-  }
-
-  if wolf.is_borne_out_at(number) and not wolf.may_have_lost_at(other, number) { return [] }
-  wolf.readings(number).map(each => Request { sample: each.sample, number })
-}
-
-// The markers that would choose between the wolves that a sample fits, if it fits several.
-fn to_place(register: Register, wolves: [Profile], standing: Standing) -> List<Request> {
-  :fits_several(labels) = register.reason(standing.sample) else return []
-  fitted = wolves.filter(wolf => labels.has(wolf.label))
-  markers.numbers(standing.markers)
-    .filter(number => profile.any_differ_at(fitted, number))
-    .map(number => Request { sample: standing.sample, number })
-}
-
-fn to_complete_poor(ledger: Ledger) -> List<Request> {
-  claim every request: Request {
-    if is_poor_gap(ledger, request) { result.has(request) }
-  }
-
-  ledger.standing()
-    .filter(each => markers.is_poor(each.markers))
-    .flat_map(each => to_complete(each))
-}
-
-fn to_complete(standing: Standing) -> List<Request> {
-  claim result.is_empty() == markers.is_complete(standing.markers)
-  claim every request: Request {
-    result.has(request)
-      == (request.sample == standing.sample
-        and 1 <= request.number <= standing.markers.size
-        and markers.alleles(standing.markers, request.number) is none)
-  }
-
-  markers.numbers(standing.markers)
-    .filter(number => not markers.is_read(standing.markers, number))
-    .map(number => Request { sample: standing.sample, number })
 }

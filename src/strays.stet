@@ -37,7 +37,7 @@ spec fn strays_from_all(register: Register, sample: Sample) -> Bool {
 }
 
 // No sample conflicts with its own wolf, so a stray is always unresolved.
-pub fn is_stray(register: Register, standing: Standing) -> Bool {
+fn is_stray(register: Register, standing: Standing) -> Bool {
   claim if register.ledger.result(standing.sample) == standing.markers {
     result == strays_from_all(register, standing.sample)
   }
