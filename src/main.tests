@@ -1,107 +1,98 @@
 // These tests run the real main, and the real Python, on a simulated machine.
 import server/scenarios { CommandResult, run_command, start_command, write_file }
 
-const small: Str = embed "../examples/small.csv"
+const heading = "date,sample,result\n"
+const small_file: Str = embed "../examples/small.csv"
+const small: Text = small_file.trim_prefix(heading).trim_end()
 
-fn with_tool(scene: fn()) {
-  bad = "date,sample,result\nsoon,a,1/2\n"
-  scenarios.run(main, autostart: false, files: [("small.csv", small), ("bad.csv", bad)], scene)
+fn with_tool(scene: fn()) { scenarios.run(main, autostart: false, scene) }
+
+// Runs the command on winter.csv, which has these rows below its heading.
+fn expect_result(command: Str, rows: Str, expected: CommandResult) {
+  with_tool(() => {
+    write_file("winter.csv", "{heading}{rows}\n")
+    expect run_command("{command} --file winter.csv") == expected
+  })
 }
 
-fn expect_output(arguments: Str, lines: Str) {
-  expect run_command(arguments) == CommandResult { stdout: "{lines}\n" }
+fn expect_report(command: Str, rows: Str, lines: Str) {
+  expect_result(command, rows, CommandResult { stdout: "{lines}\n" })
 }
 
-fn expect_error(arguments: Str, exit_code: u8, message: Str) {
-  expect run_command(arguments) == CommandResult { exit_code, stderr: "wolves: {message}\n" }
+// The file has a mistake.
+fn expect_refusal(command: Str, rows: Str, message: Str) {
+  expect_result(command, rows, failure(1, "winter.csv: {message}"))
+}
+
+fn failure(exit_code: u8, message: Str) -> CommandResult {
+  CommandResult { exit_code, stderr: "wolves: {message}\n" }
 }
 
 test "compare gives both head counts, and the wolves behind the difference" with scenarios {
-  with_tool(
-    () => expect_output(
-      "compare --file small.csv",
-      """
-        The old register counts 3 wolves. The new one counts 4, and leaves 2 samples unresolved.
+  expect_report("compare", small, """
+    The old register counts 3 wolves. The new one counts 4, and leaves 2 samples unresolved.
 
-        Head counts at the end of each month
-                   old  new  difference
-          2026-11    3    3           0
-          2026-12    4    5          +1
-          2027-01    3    4          +1
+    Head counts at the end of each month
+               old  new  difference
+      2026-11    3    3           0
+      2026-12    4    5          +1
+      2027-01    3    4          +1
 
-        Where they differ
-          +2 U1 is 3 wolves: W4, W5 and W7
-            U1 -> W4          lake
-            U1 -> W5          ridge
-            U1 -> W7          trail
-            U1 -> unresolved  bog
-          -1 U2 and U3 are one wolf: W2
-            U2 -> W2  road
-            U3 -> W2  ford
+    Where they differ
+      +2 U1 is 3 wolves: W4, W5 and W7
+        U1 -> W4          lake
+        U1 -> W5          ridge
+        U1 -> W7          trail
+        U1 -> unresolved  bog
+      -1 U2 and U3 are one wolf: W2
+        U2 -> W2  road
+        U3 -> W2  ford
 
-        Labels that the new register retired
-          2026-12-14  W1 split into W4 and W5 when lake was revised
-          2027-01-04  W6 was left with no samples when moose was withdrawn
-          2027-01-11  W3 merged into W2 when ford was revised
+    Labels that the new register retired
+      2026-12-14  W1 split into W4 and W5 when lake was revised
+      2027-01-04  W6 was left with no samples when moose was withdrawn
+      2027-01-11  W3 merged into W2 when ford was revised
 
-        0 wolves matched one to one
-        """,
-    )
-  )
+    0 wolves matched one to one
+    """)
 }
 
 test "list shows the wolves, the unresolved samples and the retired labels" with scenarios {
-  with_tool(
-    () => expect_output(
-      "list --file small.csv",
-      """
-        4 wolves
-          W2  ford road
-          W4  lake
-          W5  ridge
-          W7  trail
+  expect_report("list", small, """
+    4 wolves
+      W2  ford road
+      W4  lake
+      W5  ridge
+      W7  trail
 
-        2 unresolved samples
-          bog    fits W4, W5 and W7
-          cabin  has too few markers
+    2 unresolved samples
+      bog    fits W4, W5 and W7
+      cabin  has too few markers
 
-        3 retired labels
-          W1  leads to W4 and W5
-          W3  leads to W2
-          W6  leads to no wolf
-        """,
-    )
-  )
+    3 retired labels
+      W1  leads to W4 and W5
+      W3  leads to W2
+      W6  leads to no wolf
+    """)
 }
 
 test "trace follows a label that was split, merged, withdrawn or kept" with scenarios {
-  with_tool(() => {
-    expect_output(
-      "trace W1 --file small.csv",
-      """
-        2026-12-14  W1 split into W4 and W5 when lake was revised
-        W1 leads to W4 and W5.
-          W4  lake
-          W5  ridge
-        """,
-    )
-    expect_output(
-      "trace W3 --file small.csv",
-      """
-        2027-01-11  W3 merged into W2 when ford was revised
-        W3 leads to W2.
-          W2  ford road
-        """,
-    )
-    expect_output(
-      "trace W6 --file small.csv",
-      """
-        2027-01-04  W6 was left with no samples when moose was withdrawn
-        W6 leads to no wolf.
-        """,
-    )
-    expect_output("trace W2 --file small.csv", "W2 is in use.\n  W2  ford road")
-  })
+  expect_report("trace W1", small, """
+    2026-12-14  W1 split into W4 and W5 when lake was revised
+    W1 leads to W4 and W5.
+      W4  lake
+      W5  ridge
+    """)
+  expect_report("trace W3", small, """
+    2027-01-11  W3 merged into W2 when ford was revised
+    W3 leads to W2.
+      W2  ford road
+    """)
+  expect_report("trace W6", small, """
+    2027-01-04  W6 was left with no samples when moose was withdrawn
+    W6 leads to no wolf.
+    """)
+  expect_report("trace W2", small, "W2 is in use.\n  W2  ford road")
 }
 
 test "with no arguments, it compares the registers on an invented winter" with scenarios {
@@ -143,71 +134,50 @@ test "more packs than could be counted are a wrong command line" with scenarios 
 }
 
 test "each failure has its message and exit code" with scenarios {
-  with_tool(() => {
-    expect_error("list --file bad.csv", 1, "bad.csv: line 2: expected a date such as 2026-11-02")
-    expect_error("list --file gone.csv", 2, "\"gone.csv\": no such file or folder")
-    expect_error("doubts --file bad.csv", 1, "bad.csv: line 2: expected a date such as 2026-11-02")
-    expect_error("doubts --file gone.csv", 2, "\"gone.csv\": no such file or folder")
-    expect_error("trace W99 --file small.csv", 1, "no wolf has had the label W99")
-    expect_error("trace U1 --file small.csv", 2, "expected a label such as W12, but found U1")
-  })
+  for command in ["list", "doubts"] {
+    expect_refusal(command, "soon,a,1/2", "line 2: expected a date such as 2026-11-02")
+    with_tool(() => {
+      expect run_command("{command} --file gone.csv")
+        == failure(2, `"gone.csv": no such file or folder`)
+    })
+  }
+
+  expect_result("trace W99", small, failure(1, "no wolf has had the label W99"))
+  expect_result("trace U1", small, failure(2, "expected a label such as W12, but found U1"))
 }
 
 test "a reader that goes away ends the tool with 141" with scenarios {
   with_tool(() => {
+    write_file("small.csv", small_file)
     process = start_command("list --file small.csv")
     process.close_output()
     expect process.wait_for_exit(1m) == 141
   })
 }
 
-fn run_on(command: Str, rows: Str) -> CommandResult {
-  write_file("winter.csv", "date,sample,result\n{rows}\n")
-  run_command("{command} --file winter.csv")
-}
-
-fn expect_report(command: Str, rows: Str, lines: Str) {
-  with_tool(() => {
-    expect run_on(command, rows) == CommandResult { stdout: "{lines}\n" }
-  })
-}
-
-fn expect_refusal(command: Str, rows: Str, message: Str) {
-  with_tool(() => {
-    expect run_on(command, rows)
-      == CommandResult { exit_code: 1, stderr: "wolves: winter.csv: {message}\n" }
-  })
-}
-
-fn expect_doubts(rows: Str, lines: Str) { expect_report("doubts", rows, lines) }
-
 test "doubts asks for the one reading in each wolf that tells two apart" with scenarios {
-  with_tool(
-    () => expect_output(
-      "doubts --file small.csv",
-      """
-        The register counts 4 wolves. The doubts allow 2 to 4.
+  expect_report("doubts", small, """
+    The register counts 4 wolves. The doubts allow 2 to 4.
 
-        2 doubtful wolves
-          W5  may be W4 (marker 7)
-          W7  may be W4 (markers 7 8)
+    2 doubtful wolves
+      W5  may be W4 (marker 7)
+      W7  may be W4 (markers 7 8)
 
-        0 stray samples
+    0 stray samples
 
-        5 samples to run again
-          bog    markers 7 8
-          cabin  markers 2 3 5 6 7 8
-          lake   markers 7 8
-          ridge  marker 7
-          trail  markers 7 8
-        """,
-    )
-  )
+    5 samples to run again
+      bog    markers 7 8
+      cabin  markers 2 3 5 6 7 8
+      lake   markers 7 8
+      ridge  marker 7
+      trail  markers 7 8
+    """)
 }
 
 test "doubts asks for what a doubtful wolf lacks, if it doesn't differ from a firm one"
     with scenarios {
-  expect_doubts(
+  expect_report(
+    "doubts",
     """
       2026-11-01,bog,100/100 120/120 140/140 160/160 180/180 200/200 - - -
       2026-11-02,ridge,- - 140/140 160/160 180/180 200/200 220/220 240/240 260/260
@@ -230,7 +200,8 @@ test "doubts asks for what a doubtful wolf lacks, if it doesn't differ from a fi
 
 test "doubts only asks for a reading that's borne out if it may have lost an allele"
     with scenarios {
-  expect_doubts(
+  expect_report(
+    "doubts",
     """
       2026-11-01,a1,100/100 120/120 140/140 160/160 180/180 200/200 220/220 240/240
       2026-11-02,a2,100/100 120/120 140/140 160/160 180/180 200/200 220/220 240/240
@@ -265,7 +236,8 @@ test "doubts only asks for a reading that's borne out if it may have lost an all
 }
 
 test "doubts lists a sample once, and takes its alleles in either order" with scenarios {
-  expect_doubts(
+  expect_report(
+    "doubts",
     """
       2026-11-01,mid,100/100 120/120 140/140 160/160 180/180 200/200 220/220 244/240
       2026-11-02,east,100/100 120/120 140/140 160/160 180/180 200/200 220/224 240/244
@@ -291,7 +263,8 @@ test "doubts lists a sample once, and takes its alleles in either order" with sc
 }
 
 test "doubts lists the strays, and counts those that may be another wolf" with scenarios {
-  expect_doubts(
+  expect_report(
+    "doubts",
     """
       2026-11-01,den,100/100 120/120 140/140 160/160 180/180 200/200 220/220 240/240
       2026-11-02,x,100/104 120/124 - - - - - -
@@ -323,7 +296,8 @@ test "doubts lists the strays, and counts those that may be another wolf" with s
 }
 
 test "doubts forgets a result that was corrected or withdrawn" with scenarios {
-  expect_doubts(
+  expect_report(
+    "doubts",
     """
       2026-11-01,a,100/100 120/120 140/140 160/160 180/180 200/200 220/220 240/240
       2026-11-02,b,100/100 120/120 140/140 160/160 180/180 200/200 220/220 240/244
@@ -345,7 +319,8 @@ test "doubts forgets a result that was corrected or withdrawn" with scenarios {
 
 test "doubts asks for the markers that would place a sample that fits several wolves"
     with scenarios {
-  expect_doubts(
+  expect_report(
+    "doubts",
     """
       2026-11-01,p,100/100 120/120 140/140 160/160 180/180 200/200 220/220 240/240 260/260 280/280
       2026-11-02,q,100/100 120/120 140/140 160/160 180/180 200/200 220/224 240/244 260/260 280/280
@@ -530,7 +505,8 @@ test "a row with * still needs every marker" with scenarios {
 }
 
 test "two samples that may have lost the same allele don't make a firm wolf" with scenarios {
-  expect_doubts(
+  expect_report(
+    "doubts",
     """
       2026-11-01,a1,1/1 1/1 1/1 1/1 1/1 1/1 1/1 1/2
       2026-11-02,a2,1/1 1/1 1/1 1/1 1/1 1/1 1/1 1/2
@@ -553,7 +529,8 @@ test "two samples that may have lost the same allele don't make a firm wolf" wit
 }
 
 test "doubts asks for poor samples that agree with a wolf, but not for blank ones" with scenarios {
-  expect_doubts(
+  expect_report(
+    "doubts",
     """
       2026-11-01,a,100/100 120/120 140/140 160/160 180/180 200/200 - -
       2026-11-02,x,100/100 120/120 140/140 - - - 220/220 240/240
@@ -577,7 +554,8 @@ test "doubts asks for poor samples that agree with a wolf, but not for blank one
 }
 
 test "three samples rule out a lost allele, and two don't" with scenarios {
-  expect_doubts(
+  expect_report(
+    "doubts",
     """
       2026-11-01,a1,100/100 120/120 140/140 160/160 180/180 200/200 220/220 240/244
       2026-11-02,a2,100/100 120/120 140/140 160/160 180/180 200/200 220/220 240/244
@@ -605,7 +583,8 @@ test "three samples rule out a lost allele, and two don't" with scenarios {
 }
 
 test "each of two wolves may have lost an allele" with scenarios {
-  expect_doubts(
+  expect_report(
+    "doubts",
     """
       2026-11-01,east,100/100 120/120 140/140 160/160 180/180 200/200 220/224 240/240
       2026-11-02,west,100/100 120/120 140/140 160/160 180/180 200/200 220/220 244/240
@@ -650,8 +629,10 @@ test "a withdrawn sample's name can't come back with other capitals" with scenar
 }
 
 test "confirming the readings that doubts asked for settles the count" with scenarios {
-  expect_doubts(
-    small.trim_prefix("date,sample,result\n") + """
+  expect_report(
+    "doubts",
+    """
+      {small}
       2027-01-25,lake,* * * * * * 135/135! *
       2027-01-25,ridge,* * * * * * 131/135! *
       2027-01-25,trail,* * * * * * 131/131! *
@@ -699,7 +680,8 @@ test "a bad marker is quoted, with every form that's allowed" with scenarios {
 }
 
 test "doubts asks again for a reading that has lost its !" with scenarios {
-  expect_doubts(
+  expect_report(
+    "doubts",
     """
       2026-11-01,a,100/100 120/120 140/140 160/160 180/180 200/200 220/220 240/244!
       2026-11-02,b,100/100 120/120 140/140 160/160 180/180 200/200 220/220 240/248!
@@ -723,7 +705,8 @@ test "doubts asks again for a reading that has lost its !" with scenarios {
 test "a repeated row settles nothing by itself" with scenarios {
   with_tool(() => {
     again = "2027-01-25,lake,* * * * * * 135/135 *\n2027-01-25,ridge,* * * * * * 131/135 *\n"
-    write_file("again.csv", small + again)
+    write_file("small.csv", small_file)
+    write_file("again.csv", small_file + again)
     expect run_command("doubts --file again.csv") == run_command("doubts --file small.csv")
   })
 }
