@@ -4,7 +4,9 @@ import server/scenarios { CommandResult, run_command, start_command, write_file 
 
 const heading = "date,sample,result\n"
 pub const small_file: Str = embed "../examples/small.csv"
-pub const small: Text = small_file.trim_prefix(heading).trim_end()
+pub const small: Text = rows_of(small_file)
+
+pub fn rows_of(file: Str) -> Text { file.trim_prefix(heading).trim_end() }
 
 pub fn with_tool(scene: fn()) { scenarios.run(main, autostart: false, scene) }
 
@@ -60,6 +62,41 @@ test "compare gives both head counts, and the wolves behind the difference" with
     """)
 }
 
+test "compare shows two swapped tubes, though the head counts agree" with scenarios {
+  expect_report(
+    "compare",
+    """
+      2026-11-02,a,100/100 120/120 140/140 160/160 180/180 200/200 220/220 240/240
+      2026-11-02,b,100/100 120/120 140/140 160/160 180/180 200/200 220/220 240/240
+      2026-11-02,c,104/108 124/128 144/148 164/168 184/188 204/208 224/228 244/248
+      2026-11-02,d,104/108 124/128 144/148 164/168 184/188 204/208 224/228 244/248
+      2027-01-11,b,104/108 124/128 144/148 164/168 184/188 204/208 224/228 244/248
+      2027-01-11,d,100/100 120/120 140/140 160/160 180/180 200/200 220/220 240/240
+      """,
+    """
+      The old register counts 2 wolves. The new one counts 2, and leaves 0 samples unresolved.
+
+      Head counts at the end of each month
+                 old  new  difference
+        2026-11    2    2           0
+        2027-01    2    2           0
+
+      Where they differ
+        0 U1 and U2 are regrouped as W3 and W4
+          U1 -> W3  b
+          U1 -> W4  a
+          U2 -> W3  c
+          U2 -> W4  d
+
+      Labels that the new register retired
+        2027-01-11  W1 split into W3 and W4 when b was revised and d was revised
+        2027-01-11  W2 split into W3 and W4 when b was revised and d was revised
+
+      0 wolves matched one to one
+      """,
+  )
+}
+
 // The list command
 
 test "list shows the wolves, the unresolved samples and the retired labels" with scenarios {
@@ -81,6 +118,56 @@ test "list shows the wolves, the unresolved samples and the retired labels" with
     """)
 }
 
+test "a label whose only sample comes to fit two wolves leads to both" with scenarios {
+  expect_report(
+    "list",
+    """
+      2026-11-02,bog,100/100 120/120 140/140 160/160 180/180 200/200 - -
+      2026-11-09,ridge,100/100 120/120 140/140 160/160 180/180 200/200 220/220 240/240
+      2026-11-09,lake,100/100 120/120 140/140 160/160 180/180 200/200 224/228 240/240
+      2026-11-16,moose,104/108 124/128 144/148 164/168 184/188 204/208 224/228 244/248
+      2026-11-16,cabin,100/100 - - - - - - -
+      2026-11-23,moose,withdrawn
+      """,
+    """
+      2 wolves
+        W2  lake
+        W3  ridge
+
+      2 unresolved samples
+        bog    fits W2 and W3
+        cabin  has too few markers
+
+      2 retired labels
+        W1  leads to W2 and W3
+        W4  leads to no wolf
+      """,
+  )
+}
+
+test "list says that a sample in a ring is tangled" with scenarios {
+  expect_report(
+    "list",
+    """
+      2026-11-02,a,100/100 120/120 140/140 160/160 180/180 200/200 1/1 - - 2/2 -
+      2026-11-02,b,100/100 120/120 140/140 160/160 180/180 200/200 - 1/1 - - 2/2
+      2026-11-02,c,100/100 120/120 140/140 160/160 180/180 200/200 2/2 - 1/1 - -
+      2026-11-02,d,100/100 120/120 140/140 160/160 180/180 200/200 - 2/2 - 1/1 -
+      2026-11-02,e,100/100 120/120 140/140 160/160 180/180 200/200 - - 2/2 - 1/1
+      """,
+    """
+      2 wolves
+        W1  a e
+        W2  b c
+
+      1 unresolved sample
+        d  can't be placed without some sample fitting two wolves
+
+      0 retired labels
+      """,
+  )
+}
+
 // The trace command
 
 test "trace follows a label that was split, merged, withdrawn or kept" with scenarios {
@@ -100,6 +187,59 @@ test "trace follows a label that was split, merged, withdrawn or kept" with scen
     W6 leads to no wolf.
     """)
   expect_report("trace W2", small, "W2 is in use.\n  W2  ford road")
+}
+
+test "trace follows a label through a merge and then a split" with scenarios {
+  expect_report(
+    "trace W2",
+    """
+      2026-11-02,a,100/100 120/120 140/140 160/160 180/180 200/200 220/220 240/240
+      2026-11-03,b,100/100 120/120 140/140 160/160 180/180 200/200 220/220 240/244
+      2026-11-09,b,100/100 120/120 140/140 160/160 180/180 200/200 220/220 240/240
+      2026-11-16,b,100/100 120/120 140/140 160/160 180/180 200/200 224/228 240/240
+      """,
+    """
+      2026-11-09  W2 merged into W1 when b was revised
+      2026-11-16  W1 split into W3 and W4 when b was revised
+      W2 leads to W3 and W4.
+        W3  a
+        W4  b
+      """,
+  )
+}
+
+test "trace follows a withdrawn sample that comes back" with scenarios {
+  expect_report(
+    "trace W1",
+    """
+      2026-11-02,den,100/100 120/120 140/140 160/160 180/180 200/200 220/220 240/240
+      2026-11-09,den,withdrawn
+      2026-11-16,den,100/100 120/120 140/140 160/160 180/180 200/200 220/220 240/240
+      """,
+    """
+      2026-11-09  W1 was left with no samples when den was withdrawn
+      later       W2 took over a sample from a wolf above
+      W1 leads to W2.
+        W2  den
+      """,
+  )
+}
+
+test "two rows for one sample on one day are both named as causes" with scenarios {
+  expect_report(
+    "trace W2",
+    """
+      2026-11-02,a,1/1 1/1 1/1 1/1 1/1 1/1 1/1 1/1
+      2026-11-03,b,1/1 1/1 1/1 1/1 1/1 1/1 2/2 2/2
+      2026-11-09,b,* * * * * * 1/1 *
+      2026-11-09,b,* * * * * * * 1/1
+      """,
+    """
+      2026-11-09  W2 merged into W1 when b was revised and b was revised
+      W2 leads to W1.
+        W1  a b
+      """,
+  )
 }
 
 // Invented winters

@@ -1,6 +1,24 @@
 // The cases of the `doubts` command, run through the real main.
 import server/scenarios { run_command, write_file }
-import ./main { expect_report, small, small_file, with_tool }
+import ./main { expect_report, rows_of, small, small_file, with_tool }
+
+const example_file: Str = embed "../examples/doubts.csv"
+
+test "doubts gives the range, its reasons and the reruns, as README.md shows" with scenarios {
+  expect_report("doubts", rows_of(example_file), """
+    The register counts 3 wolves. The doubts allow 2 to 4.
+
+    1 doubtful wolf
+      W3  may be W1 (marker 7)
+
+    1 stray sample
+      fen  may be another wolf
+
+    2 samples to run again
+      bog  marker 7
+      fen  markers 4 5 6 7 8
+    """)
+}
 
 // Doubtful wolves
 
@@ -185,6 +203,27 @@ test "doubts only asks for a reading that's borne out if it may have lost an all
         c2   marker 8
         c3   marker 8
         odd  marker 3
+      """,
+  )
+}
+
+test "a difference is clear if it would take a lost allele in each wolf" with scenarios {
+  expect_report(
+    "doubts",
+    """
+      2026-11-02,a1,100/100 120/120 140/140 160/160 180/180 200/200 220/220 240/240
+      2026-11-03,a2,100/100 120/120 140/140 160/160 180/180 200/200 220/220 240/240
+      2026-11-04,b1,100/100 120/120 140/140 160/160 180/180 200/200 220/220 244/244
+      2026-11-05,b2,100/100 120/120 140/140 160/160 180/180 200/200 220/220 244/244
+      """,
+    """
+      The register counts 2 wolves. The count isn't in doubt.
+
+      0 doubtful wolves
+
+      0 stray samples
+
+      0 samples to run again
       """,
   )
 }

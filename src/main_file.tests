@@ -197,6 +197,18 @@ test "a * that's dated before its sample's first result is refused" with scenari
   )
 }
 
+test "a * after a withdrawal is refused" with scenarios {
+  expect_refusal(
+    "list",
+    """
+      2026-11-02,marsh,100/100 120/120 140/140 160/160 180/180 200/200 220/220 240/240
+      2026-11-09,marsh,withdrawn
+      2026-11-16,marsh,* * * * * * * 240/244
+      """,
+    "line 4: marsh has no result for * to stand for",
+  )
+}
+
 test "a row with * still needs every marker" with scenarios {
   expect_refusal(
     "doubts",
