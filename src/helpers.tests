@@ -42,6 +42,22 @@ pub fn final_results(all: [Notice]) -> Map<Text, Markers> {
   results
 }
 
+// A notice of each result that stands after these, all on one day.
+pub fn standing_on_one_day(all: [Notice]) -> List<Notice> {
+  final_results(all).map((sample, read) => Notice { date: day(0), sample, news: :reported(read) })
+}
+
+pub fn one_a_day(take all: List<Notice>) -> List<Notice> {
+  for at in 0..all.size { all[at].date = day(at) }
+  all
+}
+
+pub fn shuffled(take all: List<Notice>, seed: u64) -> List<Notice> {
+  var rng = random.new(seed)
+  rng.shuffle(edit all)
+  all
+}
+
 // The markers that two results share, or none if they differ at any.
 pub fn shared_markers(first: Markers, second: Markers) -> Int? {
   var count = 0

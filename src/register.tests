@@ -1,6 +1,8 @@
 // These tests call the real Python comparison.
-import random
-import ./helpers { are_matching, day, final_results, notices, shared_markers, tangled_winter }
+import ./helpers {
+  are_matching, day, final_results, notices, one_a_day, shared_markers, shuffled,
+  standing_on_one_day, tangled_winter,
+}
 import ./invent
 import ./markers { Markers }
 
@@ -137,17 +139,10 @@ fn Register.check_rules(self, all: [Notice]) {
 // Compares the register with one that gets just the standing results, on one day and in a new
 // order.
 fn Register.check_order(self, all: [Notice], seed: u64) {
-  results = final_results(all)
-    .map((sample, read) => { Notice { date: day(0), sample, news: :reported(read) } })
+  results = standing_on_one_day(all)
   for at_once in [results.reversed(), shuffled(results, seed)] {
     expect @groups() == Register.after(at_once).groups()
   }
-}
-
-fn shuffled(take all: List<Notice>, seed: u64) -> List<Notice> {
-  var rng = random.new(seed)
-  rng.shuffle(edit all)
-  all
 }
 
 test "the rules hold of the markers themselves, after any notices" (steps: List<Step>) {
@@ -164,7 +159,8 @@ test "only the results that stand decide the wolves, in whatever order" (
 }
 
 // Calls `check` with each day's notices, those that came earlier, and the register on either side.
-fn for_each_day(all: [Notice], check: fn([Notice], [Notice], Register, Register)) {
+// Returns the register after the last day.
+pub fn for_each_day(all: [Notice], check: fn([Notice], [Notice], Register, Register)) -> Register {
   var register = Register.new(), done = 0
   for today in all.chunks_by(notice => notice.date) {
     before = register
@@ -172,11 +168,13 @@ fn for_each_day(all: [Notice], check: fn([Notice], [Notice], Register, Register)
     check(all[..done], today, before, register)
     done += today.size
   }
+
+  register
 }
 
 test "the rules hold on every day of a tangled winter" (seed: u64) {
   set_time_limit(120s)
-  for_each_day(
+  _ = for_each_day(
     tangled_winter(seed),
     (earlier, today, _, register) => register.check_rules(earlier + today),
   )
@@ -184,7 +182,7 @@ test "the rules hold on every day of a tangled winter" (seed: u64) {
 
 test "the order has no say on any day of a tangled winter" (seed: u64) {
   set_time_limit(120s)
-  for_each_day(
+  _ = for_each_day(
     tangled_winter(seed),
     (earlier, today, _, register) => register.check_order(earlier + today, seed),
   )
@@ -214,9 +212,7 @@ fn Register.fate(self, label: Label) -> List<List<Text>>? {
 }
 
 test "with one notice a day, every retirement names that notice" (seed: u64) {
-  var all = tangled_winter(seed)
-  for at in 0..all.size { all[at].date = day(at) }
-  for_each_day(all, (_, today, before, register) => {
+  _ = for_each_day(one_a_day(tangled_winter(seed)), (_, today, before, register) => {
     for retirement in register.retired_since(before) {
       expect register.cause_names(retirement) == [today[0].sample]
     }
@@ -225,7 +221,7 @@ test "with one notice a day, every retirement names that notice" (seed: u64) {
 
 test "every retirement names a notice, and happens without any that it doesn't name" (seed: u64) {
   set_time_limit(120s)
-  for_each_day(tangled_winter(seed), (earlier, today, before, register) => {
+  _ = for_each_day(tangled_winter(seed), (earlier, today, before, register) => {
     for retirement in register.retired_since(before) {
       named = register.cause_names(retirement)
       expect not named.is_empty()

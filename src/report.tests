@@ -1,6 +1,7 @@
 import ./evidence { Group }
 import ./helpers { day, final_results, notices, partly_confirmed, tangled_winter, thawed_winter }
 import ./legacy { Animal }
+import ./register { for_each_day }
 import ./winter { Notice }
 
 fn compared(words: Str) -> Text { comparison(season.replay(notices(words))) }
@@ -91,13 +92,12 @@ fn labels_in(text: Str) -> List<Label> {
 
 test "following a trail line by line ends at just the wolves that its label leads to" (seed: u64) {
   set_time_limit(120s)
-  var register = Register.new(), has_held = Set<(Label, Int)>()
-  for today in tangled_winter(seed).chunks_by(notice => notice.date) {
-    register.receive_days(today)
-    for wolf in register.roster.wolves {
+  var has_held = Set<(Label, Int)>()
+  register = for_each_day(tangled_winter(seed), (_, _, _, after) => {
+    for wolf in after.roster.wolves {
       has_held.extend(wolf.samples.map(sample => (wolf.label, Int(sample))))
     }
-  }
+  })
 
   last_samples = Map.of(register.roster.retirements, each => (each.wolf.label, each.wolf.samples))
   for label in last_samples.keys() {

@@ -1,11 +1,11 @@
 // The report of doubts: its corner cases, and then whole winters against doubts_model.tests.
-import random
 import ./doubts_model
 import ./helpers {
-  day, doubtful_winter, final_results, notices, partly_confirmed, tangled_winter, thawed_winter,
+  doubtful_winter, final_results, notices, one_a_day, partly_confirmed, shuffled,
+  standing_on_one_day, tangled_winter, thawed_winter,
 }
 import ./invent
-import ./register { Register }
+import ./register { Register, for_each_day }
 import ./report { doubts, lines_under }
 import ./winter { Notice }
 
@@ -90,12 +90,9 @@ fn hard_winters(seed: u64) -> List<List<Notice>> {
 test "the doubts are as a plain version has them, on every day of a hard winter" (seed: u64) {
   set_time_limit(120s)
   for all in hard_winters(seed) {
-    var register = Register.new(), done = 0
-    for today in all.chunks_by(notice => notice.date) {
-      register.receive_days(today)
-      done += today.size
-      expect doubts(register) == doubts_model.expected_report(register, all[..done])
-    }
+    _ = for_each_day(all, (earlier, today, _, register) => {
+      expect doubts(register) == doubts_model.expected_report(register, earlier + today)
+    })
   }
 }
 
@@ -131,13 +128,8 @@ fn unlabeled_doubts(register: Register) -> List<List<Text>> {
 
 test "apart from the labels, only the results that stand decide the doubts" (seed: u64) {
   set_time_limit(120s)
-  var rng = random.new(seed)
   for all in hard_winters(seed) {
-    var standing = final_results(all)
-      .map((sample, read) => { Notice { date: day(0), sample, news: :reported(read) } })
-
-    rng.shuffle(edit standing)
-    for at in 0..standing.size { standing[at].date = day(at) }
+    standing = one_a_day(shuffled(standing_on_one_day(all), seed))
     expect unlabeled_doubts(Register.after(standing)) == unlabeled_doubts(Register.after(all))
   }
 }
