@@ -9,6 +9,11 @@ LINKING_VERDICTS = {wolf_register.MATCHING: Verdict.matching, wolf_register.UNCL
 
 @cache  # The same results come every day.
 def as_pairs(*lengths):
+    """Undoes `lengths` in legacy.stet, and returns a marker list for wolf_register.
+
+    The first half has each marker's first allele, and the second half has each one's second. Both
+    are 0 where a marker wasn't read. So 120, 0, 124, 0 becomes [(120, 124), None].
+    """
     half = len(lengths) // 2
     return list(map(as_pair, lengths[:half], lengths[half:]))
 

@@ -1,5 +1,9 @@
 // The older Python register, legacy/wolf_register.py. legacy.py connects this port to it.
-import ./markers { Lengths }
+import ./markers { Markers }
+
+// A result as Python is given it: each marker's first allele and then each one's second, with 0
+// where a marker wasn't read. `as_pairs` in legacy.py undoes this.
+pub type Lengths = List<Int>
 
 // `unclear` means that two samples agree, but share too few markers to be called one animal.
 pub type Verdict = matching | unclear | conflicting
@@ -21,4 +25,15 @@ pub port Legacy {
   OldRegister.file(edit self, sample: Str, lengths: Lengths)
   OldRegister.withdraw(edit self, sample: Str)
   OldRegister.animals(self) readonly -> List<Animal>
+}
+
+pub fn lengths(markers: Markers) -> Lengths {
+  claim result.size == 2 * markers.size
+  claim every at, marker in markers {
+    (result[at], result[markers.size + at])
+      == if marker is some(m) { (Int(m.first), Int(m.second)) } else { (0, 0) }
+  }
+
+  markers.map(marker => Int(marker?.first else 0))
+    + markers.map(marker => Int(marker?.second else 0))
 }

@@ -1,12 +1,13 @@
 // These tests call the real Python code.
-import ./markers { lengths }
+import ./marker_syntax
+import ./markers
 
 const grey = "1/2 1/2 1/2 1/2 1/2 1/2 1/2"
 const brown = "1/2 1/2 1/2 1/2 1/2 1/2 3/3"
 const either = "1/2 1/2 1/2 1/2 1/2 1/2 -"
 
 fn result_of(text: Str) -> markers.Markers {
-  markers.fill_in(markers.parse(text), []) else panic("these results have no *")
+  marker_syntax.fill_in(marker_syntax.parse(text), []) else panic("these results have no *")
 }
 
 fn links(first: Str, second: Str) -> List<Link> {

@@ -1,7 +1,6 @@
 // Feeds the same winter to both registers.
 import time
 import ./legacy { Animal, OldRegister }
-import ./markers
 import ./register { Register }
 import ./winter { Notice }
 
@@ -21,7 +20,7 @@ pub fn replay(notices: [Notice]) -> Season {
 
     for notice in month {
       match notice.news {
-        :reported(read) => old_register.file(notice.sample, markers.lengths(read))
+        :reported(read) => old_register.file(notice.sample, legacy.lengths(read))
         :withdrawn => old_register.withdraw(notice.sample)
       }
     }

@@ -1,6 +1,6 @@
 // What the Python comparison has answered. Only proofs read this, so it takes no time or memory.
-import ./legacy { Legacy, Link, Verdict }
-import ./markers { Lengths, Markers }
+import ./legacy { Legacy, Lengths, Link, Verdict }
+import ./markers { Markers }
 
 data Answer { fresh: List<Markers>, others: List<Markers>, links: List<List<Link>> }
 
@@ -72,7 +72,7 @@ pub fn Transcript.compare(
 
 fn all_lengths(results: [Markers]) -> List<Lengths> {
   claim result.size == results.size
-  claim every at, read in results { result[at] == markers.lengths(read) }
+  claim every at, read in results { result[at] == legacy.lengths(read) }
 
-  results.map(read => markers.lengths(read))
+  results.map(read => legacy.lengths(read))
 }

@@ -8,7 +8,8 @@ import csv
 import system
 import time
 import unicode
-import ./markers { Entry, Markers }
+import ./marker_syntax { Entry }
+import ./markers { Markers }
 
 // A result for a sample that already has one replaces it.
 pub type News = reported(Markers) | withdrawn
@@ -59,7 +60,7 @@ fn parse_row(cells: [Text], line: Int) -> Row {
     else fail InvalidLine { line, problem: "a sample's name has to be one word" }
 
   if cells[2].trim() == "withdrawn" { return Row { line, date, sample, news: :withdrawn } }
-  entries = markers.parse(cells[2]) catch e {
+  entries = marker_syntax.parse(cells[2]) catch e {
     problem = "expected a marker such as 120/124, 120/124!, - or *, but found \"{e.word}\""
     fail InvalidLine { line, problem }
   }
@@ -125,7 +126,7 @@ spec fn writes_out(notice: Notice, row: Row, standing: Markers?) -> Bool {
 spec fn says(news: News, row: Row, standing: Markers?) -> Bool {
   match row.news {
     :reported(entries) =>
-      news is :reported(read) and markers.is_filled_in(read, entries, standing else [])
+      news is :reported(read) and marker_syntax.is_filled_in(read, entries, standing else [])
     :withdrawn => news is :withdrawn
   }
 }
@@ -140,7 +141,7 @@ spec fn size_after(rows: [Row], sample: Str) -> Int? {
 // A `*` or a withdrawal needs a result that stands.
 spec fn is_allowed(row: Row, standing_size: Int?) -> Bool {
   match row.news {
-    :reported(entries) => markers.can_fill_in(entries, standing_size else 0)
+    :reported(entries) => marker_syntax.can_fill_in(entries, standing_size else 0)
     :withdrawn => standing_size is not none
   }
 }
@@ -189,7 +190,7 @@ fn news_of(row: Row, standing: Markers?) -> News {
 
   match row.news {
     :reported(entries) => {
-      read = markers.fill_in(entries, standing else []) else {
+      read = marker_syntax.fill_in(entries, standing else []) else {
         problem = "{row.sample} has no result for * to stand for"
         fail InvalidLine { line: row.line, problem }
       }
@@ -208,7 +209,7 @@ pub fn format(notices: [Notice]) -> Text {
   writer.write_row(columns)
   for notice in notices {
     news = match notice.news {
-      :reported(read) => markers.format(read)
+      :reported(read) => marker_syntax.format(read)
       :withdrawn => "withdrawn"
     }
 

@@ -1,5 +1,6 @@
 import random
 import ./helpers
+import ./marker_syntax
 
 const heading = "date,sample,result\n"
 const valid = heading + "2026-11-02,Å1,120/124 -\n2026-12-14,Å1,withdrawn\n2026-12-14,Å1,- 9/9\n"
@@ -85,7 +86,7 @@ test "a winter reads the same with * for any markers that didn't change" (seed: 
   for at, notice in notices {
     var words: List<Text> = ["withdrawn"]
     if notice.news is :reported(read) {
-      words = read.map(marker => markers.format([marker]))
+      words = read.map(marker => marker_syntax.format([marker]))
       last = notices[..at].last_where(earlier => earlier.sample == notice.sample)
       if last?.news is some(:reported(before)) {
         for i, marker in read {
