@@ -4,7 +4,7 @@ A marker list has one entry for each marker on the lab's panel: a pair of allele
 where the lab couldn't read it. A sample is attached to the first plausible animal, and stays there.
 """
 
-MIN_SHARED_MARKERS = 6
+MIN_SHARED_MARKERS = 6  # src/markers.stet has the same number, so change both together.
 
 MATCHING = "matching"
 UNCLEAR = "unclear"

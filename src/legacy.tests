@@ -29,6 +29,12 @@ test "six shared markers are a match, and five are unclear" {
   expect links(either, "- 1/2 1/2 1/2 1/2 1/2 1/2") == [Link { other: 0, verdict: :unclear }]
 }
 
+test "a sample that has a marker is poor just when Python can't match it with itself" {
+  count = each(1..=30)
+  text = "1/2 ".repeat(count) + "- ".repeat(30 - count)
+  expect markers.is_poor(result_of(text)) == (links(text, text)[0].verdict != :matching)
+}
+
 test "one differing marker is a conflict, however few were read" {
   expect links(grey, brown).is_empty()
   expect links(grey, "- - - - - - 1/3").is_empty()

@@ -1,5 +1,9 @@
 // A sample's genetic markers, and which of them the lab has read or confirmed.
 
+// This has to equal MIN_SHARED_MARKERS in legacy/wolf_register.py, so that the poor samples are
+// those that can't match anything. legacy.tests checks that it does.
+const min_shared_markers = 6
+
 pub type Allele = Int where it >= 1
 
 // The lengths of the two alleles at one marker, in either order.
@@ -38,8 +42,8 @@ pub spec fn is_complete(markers: Markers) -> Bool {
   every number in 1..=markers.size { alleles(markers, number) is not none }
 }
 
-// One to five markers were read, so the sample came from some animal but can't show which.
-pub fn is_poor(markers: Markers) -> Bool { 1 <= count_read(markers) <= 5 }
+// Some markers were read, so the sample came from some animal, but too few to show which.
+pub fn is_poor(markers: Markers) -> Bool { 1 <= count_read(markers) < min_shared_markers }
 
 pub fn numbers(markers: Markers) -> List<Int> {
   claim every number: Int { result.has(number) == (1 <= number <= markers.size) }

@@ -106,7 +106,8 @@ fn rank(ledger: Ledger, evidence: Evidence) -> List<Sample> {
   ledger.ranked().filter(each => has_enough_markers(evidence, each.sample)).map(each => each.sample)
 }
 
-// The comparison decides how many markers are enough: with fewer, a sample can't match itself.
+// With fewer than Python's MIN_SHARED_MARKERS, a sample can't match even itself. The grouping goes
+// by that verdict, while `markers.is_poor` has its own copy of the number.
 fn has_enough_markers(evidence: Evidence, sample: Sample) -> Bool {
   evidence.are_matching(sample, sample)
 }
