@@ -1,4 +1,5 @@
 // These tests call the real Python code.
+import ./difference
 import ./marker_syntax
 import ./markers
 
@@ -69,7 +70,7 @@ fn plain_verdict(first: Reading, second: Reading) -> Verdict {
 test "two results conflict just when they differ at some marker" (first: Reading, second: Reading) {
   (ours, theirs) = (completed(first), completed(second))
   expect Legacy.compare([lengths(ours)], [lengths(theirs)])[0].is_empty()
-    == markers.numbers(ours).any(number => markers.differ_at(ours, theirs, number))
+    == markers.numbers(ours).any(number => difference.differ_at(ours, theirs, number))
 }
 
 // The register asks about a pair either way round, and among whatever else has changed that day.

@@ -23,21 +23,6 @@ pub spec fn alleles(markers: Markers, number: Int) -> (Int, Int)? {
   }
 }
 
-pub spec fn disagree(first: Markers, second: Markers, number: Int) -> Bool {
-  alleles(first, number) is some(ours)
-    and alleles(second, number) is some(theirs)
-    and ours != theirs
-}
-
-// The first has one allele twice at this marker, and the second has that allele and another.
-pub spec fn has_half_of(first: Markers, second: Markers, number: Int) -> Bool {
-  alleles(first, number) is some((a, b))
-    and alleles(second, number) is some((c, d))
-    and a == b
-    and c != d
-    and (a == c or a == d)
-}
-
 pub spec fn is_complete(markers: Markers) -> Bool {
   every number in 1..=markers.size { alleles(markers, number) is not none }
 }
@@ -52,7 +37,7 @@ pub fn numbers(markers: Markers) -> List<Int> {
   List.filled_by(markers.size, at => at + 1)
 }
 
-fn with_number(markers: Markers, number: Int) -> Marker? {
+pub fn with_number(markers: Markers, number: Int) -> Marker? {
   if 1 <= number <= markers.size { markers[number - 1] } else { none }
 }
 
@@ -60,23 +45,4 @@ pub fn is_read(markers: Markers, number: Int) -> Bool { with_number(markers, num
 
 pub fn is_confirmed(markers: Markers, number: Int) -> Bool {
   with_number(markers, number) is some(marker) and marker.is_confirmed
-}
-
-// Both results have this marker, and its alleles differ whichever way round they're taken.
-pub fn differ_at(first: Markers, second: Markers, number: Int) -> Bool {
-  claim result == disagree(first, second, number)
-
-  ours = with_number(first, number) else return false
-  theirs = with_number(second, number) else return false
-  pair = (ours.first, ours.second)
-  pair != (theirs.first, theirs.second) and pair != (theirs.second, theirs.first)
-}
-
-// The first result has what would be left of the second's marker, if one of its alleles were lost.
-pub fn is_half_at(first: Markers, second: Markers, number: Int) -> Bool {
-  claim result == has_half_of(first, second, number)
-
-  ours = with_number(first, number) else return false
-  theirs = with_number(second, number) else return false
-  ours.first == ours.second and (ours.first == theirs.first) != (ours.first == theirs.second)
 }

@@ -1,11 +1,13 @@
 // A wolf's profile, which combines its samples' markers, and what tells two profiles apart.
 part profile_lemmas
 
+import ./difference
 import ./evidence { Sample }
 import ./ledger { Ledger, Standing }
 import ./markers
 import ./register { Register }
 import ./roster { Label, Wolf }
+import ./rules
 
 // `results` are those of the wolf's samples, with the most complete first. They never conflict, so
 // any that has a marker speaks for the wolf.
@@ -28,7 +30,7 @@ pub spec fn Profile.holds(self, sample: Sample) -> Bool {
 
 pub spec fn differ(first: Profile, second: Profile, number: Int) -> Bool {
   any ours in first.results {
-    any theirs in second.results { markers.disagree(ours.markers, theirs.markers, number) }
+    any theirs in second.results { rules.disagree(ours.markers, theirs.markers, number) }
   }
 }
 
@@ -49,7 +51,7 @@ pub spec fn may_have_lost(wolf: Profile, other: Profile, number: Int) -> Bool {
   count_readings(wolf, number) < 3
     and not has_confirmed(wolf, number)
     and any ours in wolf.results {
-      any theirs in other.results { markers.has_half_of(ours.markers, theirs.markers, number) }
+      any theirs in other.results { rules.has_half_of(ours.markers, theirs.markers, number) }
     }
 }
 
@@ -151,7 +153,7 @@ fn Profile.differs_at(self, other: Profile, number: Int) -> Bool {
   claim result == differ(self, other, number)
 
   @results.any(ours => {
-    other.results.any(theirs => markers.differ_at(ours.markers, theirs.markers, number))
+    other.results.any(theirs => difference.differ_at(ours.markers, theirs.markers, number))
   })
 }
 
@@ -186,7 +188,7 @@ pub fn Profile.may_have_lost_at(self, other: Profile, number: Int) -> Bool {
   claim result == may_have_lost(self, other, number)
 
   @readings(number).size < 3 and not @is_confirmed_at(number) and @results.any(ours => {
-    other.results.any(theirs => markers.is_half_at(ours.markers, theirs.markers, number))
+    other.results.any(theirs => difference.is_half_at(ours.markers, theirs.markers, number))
   })
 }
 

@@ -24,7 +24,7 @@ pub spec fn verdicts_follow_markers(register: Register) -> Bool {
     every b: Sample {
       if register.ledger.result(a) is some(first)
           and register.ledger.result(b) is some(second)
-          and every number: Int { not markers.disagree(first, second, number) } {
+          and every number: Int { not rules.disagree(first, second, number) } {
         register.evidence.verdict(a, b) != :conflicting
           and if markers.is_complete(first) and register.evidence.verdict(b, b) == :matching {
             register.evidence.verdict(a, b) == :matching

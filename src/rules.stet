@@ -1,6 +1,7 @@
-// The rules that the wolves have to keep, as terms for claims. They read only the verdicts, and
-// share no other code with what they judge.
+// Terms for claims about wolves and results. They read only the verdicts and the alleles, and share
+// no other code with what they judge.
 import ./evidence { Evidence, Group, Sample }
+import ./markers { Markers, alleles }
 
 pub spec fn conflict(evidence: Evidence, a: Sample, b: Sample) -> Bool {
   a != b and evidence.verdict(a, b) == :conflicting
@@ -147,4 +148,20 @@ pub spec fn replaces(
   } else {
     any sample in earlier { could_be(evidence, sample, heir) }
   }
+}
+
+// Both results have this marker, with different alleles.
+pub spec fn disagree(first: Markers, second: Markers, number: Int) -> Bool {
+  alleles(first, number) is some(ours)
+    and alleles(second, number) is some(theirs)
+    and ours != theirs
+}
+
+// The first has one allele twice at this marker, and the second has that allele and another.
+pub spec fn has_half_of(first: Markers, second: Markers, number: Int) -> Bool {
+  alleles(first, number) is some((a, b))
+    and alleles(second, number) is some((c, d))
+    and a == b
+    and c != d
+    and (a == c or a == d)
 }
