@@ -4,7 +4,7 @@ import ./rules
 
 // Both results have this marker, and its alleles differ whichever way round they're taken.
 pub fn differ_at(first: Markers, second: Markers, number: Int) -> Bool {
-  claim result == rules.disagree(first, second, number)
+  claim result == rules.differ_at(first, second, number)
 
   ours = with_number(first, number) else return false
   theirs = with_number(second, number) else return false
@@ -13,8 +13,8 @@ pub fn differ_at(first: Markers, second: Markers, number: Int) -> Bool {
 }
 
 // The first result has what would be left of the second's marker, if one of its alleles were lost.
-pub fn is_half_at(first: Markers, second: Markers, number: Int) -> Bool {
-  claim result == rules.has_half_of(first, second, number)
+pub fn looks_like_lost_allele(first: Markers, second: Markers, number: Int) -> Bool {
+  claim result == rules.looks_like_lost_allele(first, second, number)
 
   ours = with_number(first, number) else return false
   theirs = with_number(second, number) else return false

@@ -4,7 +4,7 @@ part draft_lemmas
 
 import ./evidence { Evidence, Group, Sample }
 import ./grouping_lemmas as lemmas
-import ./rules { are_sound, could_be, fits_two, is_placed }
+import ./rules { are_sound, fits, fits_two, is_placed }
 
 pub type Draft {
   // A group that's joined to others leaves its slot empty, so that no other group has to move.
@@ -55,7 +55,7 @@ fn Draft.slots_near(self, evidence: Evidence, sample: Sample) -> List<Size> {
   claim result.strictly_sorted((a, b) => a < b)
   claim every at in result { at < @slots.size and not @slots[at].is_empty() }
   claim every at, group in @slots {
-    if could_be(evidence, sample, group) { result.has(at) }
+    if fits(evidence, sample, group) { result.has(at) }
   }
 
   var near = List<Size>()
@@ -77,7 +77,7 @@ fn Draft.slots_near(self, evidence: Evidence, sample: Sample) -> List<Size> {
 pub fn Draft.rivals(self, evidence: Evidence, sample: Sample) -> List<Group> {
   claim every group in result { @groups().has(group) and not group.has(sample) }
   claim every group in @groups() {
-    if could_be(evidence, sample, group) { group.has(sample) or result.has(group) }
+    if fits(evidence, sample, group) { group.has(sample) or result.has(group) }
   }
 
   @slots_near(evidence, sample).filter(at => @slot_of.get(sample) != at).map(at => @slots[at])
@@ -85,18 +85,18 @@ pub fn Draft.rivals(self, evidence: Evidence, sample: Sample) -> List<Group> {
 
 fn Draft.fitted_slots(self, evidence: Evidence, sample: Sample) -> List<Size> {
   claim every at: Size {
-    result.has(at) == (at < @slots.size and could_be(evidence, sample, @slots[at]))
+    result.has(at) == (at < @slots.size and fits(evidence, sample, @slots[at]))
   }
 
   claim every at in result { at < @slots.size }
-  claim result.map(at => @slots[at]) == @groups().filter(group => could_be(evidence, sample, group))
+  claim result.map(at => @slots[at]) == @groups().filter(group => fits(evidence, sample, group))
 
   positions = @slots_near(evidence, sample).filter(at => evidence.fits(sample, @slots[at]))
   proof picking_is_filtering(evidence, sample, @slots, positions)
   positions
 }
 
-pub fn Draft.fits_several(self, evidence: Evidence, sample: Sample) -> Bool {
+pub fn Draft.fits_two(self, evidence: Evidence, sample: Sample) -> Bool {
   claim if are_sound(evidence, @groups()) { result == fits_two(evidence, @groups(), sample) }
 
   fitted = @fitted_slots(evidence, sample).map(at => @slots[at])
@@ -173,6 +173,6 @@ test "a sample joins the groups that it fits, which then come last" {
   for (a, b) in [(3, 2), (3, 0), (4, 1), (4, 3)] { evidence.record(a, b, :matching) }
   for (a, b) in [(0, 2), (4, 0), (4, 2)] { evidence.record(a, b, :unclear) }
   for sample in 0..4 { expect draft.place(evidence, sample) }
-  expect draft.fits_several(evidence, 4) and not draft.place(evidence, 4)
+  expect draft.fits_two(evidence, 4) and not draft.place(evidence, 4)
   expect draft.finish() == [[1], [0, 2, 3]]
 }

@@ -8,20 +8,19 @@ proof fn picking_is_filtering(
   positions: [Size],
 ) {
   require positions.strictly_sorted((a, b) => a < b)
-  require every at in positions { at < slots.size and could_be(evidence, sample, slots[at]) }
+  require every at in positions { at < slots.size and fits(evidence, sample, slots[at]) }
   require every at, group in slots {
-    if could_be(evidence, sample, group) {
+    if fits(evidence, sample, group) {
       any each in positions { each == at }
     }
   }
 
-  claim positions.map(at => slots[at]) == slots
-    .filter(group => not group.is_empty())
-    .filter(group => could_be(evidence, sample, group))
+  claim positions.map(at => slots[at])
+    == slots.filter(group => not group.is_empty()).filter(group => fits(evidence, sample, group))
 
   last = slots.last() else return
   rest = slots[..slots.size - 1]
-  if could_be(evidence, sample, last) {
+  if fits(evidence, sample, last) {
     picking_is_filtering(evidence, sample, rest, positions[..positions.size - 1])
   } else {
     picking_is_filtering(evidence, sample, rest, positions)
@@ -36,13 +35,13 @@ proof fn emptying_is_filtering(
 ) {
   require after.size == before.size
   require every at, group in before {
-    if could_be(evidence, sample, group) { after[at].is_empty() } else { after[at] == group }
+    if fits(evidence, sample, group) { after[at].is_empty() } else { after[at] == group }
   }
 
   claim after.filter(group => not group.is_empty())
     == before
       .filter(group => not group.is_empty())
-      .filter(group => not could_be(evidence, sample, group))
+      .filter(group => not fits(evidence, sample, group))
 
   if before.size > 0 {
     emptying_is_filtering(evidence, sample, before[..before.size - 1], after[..after.size - 1])
@@ -55,9 +54,9 @@ proof fn distinct_fits_are_two(
   sample: Sample,
   fitted: [Group],
 ) {
-  require fitted == groups.filter(group => could_be(evidence, sample, group))
+  require fitted == groups.filter(group => fits(evidence, sample, group))
   claim if rules.are_consistent(evidence, groups) {
-    rules.any_told_apart(evidence, fitted) == fits_two(evidence, groups, sample)
+    rules.any_distinct(evidence, fitted) == fits_two(evidence, groups, sample)
   }
 }
 

@@ -113,7 +113,7 @@ pub fn Evidence.linked_to(
 
 // A sample fits a wolf if it conflicts with none of its samples, and matches at least one.
 pub fn Evidence.fits(self, sample: Sample, group: [Sample]) -> Bool {
-  claim result == rules.could_be(self, sample, group)
+  claim result == rules.fits(self, sample, group)
 
   group.all(other => not @are_conflicting(sample, other))
     and group.any(other => @are_matching(sample, other))
@@ -121,13 +121,13 @@ pub fn Evidence.fits(self, sample: Sample, group: [Sample]) -> Bool {
 
 // Two wolves are distinct if a sample of one conflicts with a sample of the other.
 pub fn Evidence.are_distinct(self, first: [Sample], second: [Sample]) -> Bool {
-  claim result == rules.told_apart(self, first, second)
+  claim result == rules.are_distinct(self, first, second)
 
   first.any(a => second.any(b => @are_conflicting(a, b)))
 }
 
 pub fn Evidence.any_distinct(self, groups: [Group]) -> Bool {
-  claim result == rules.any_told_apart(self, groups)
+  claim result == rules.any_distinct(self, groups)
 
   groups.any(first => groups.any(second => first != second and @are_distinct(first, second)))
 }

@@ -1,5 +1,5 @@
 // Which wolves are firm, and which may be a firm one that the lab has misread.
-import ./profile { Profile, well_apart }
+import ./profile { Profile, is_well_apart }
 import ./register { Register }
 import ./selection { keep_apart }
 
@@ -22,7 +22,7 @@ pub spec fn divide_the_wolves(register: Register, firm: [Profile], doubtful: [Do
 
 pub spec fn are_all_well_apart(firm: [Profile]) -> Bool {
   every first in firm {
-    every second in firm { first == second or well_apart(first, second) }
+    every second in firm { first == second or is_well_apart(first, second) }
   }
 }
 
@@ -39,7 +39,7 @@ pub spec fn none_differ_only_by_losses(firm: [Profile]) -> Bool {
 pub spec fn list_who_they_may_be(doubtful: [Doubtful], firm: [Profile]) -> Bool {
   every each in doubtful {
     not each.may_be.is_empty() and every other: Profile {
-      each.may_be.has(other) == (firm.has(other) and not well_apart(each.wolf, other))
+      each.may_be.has(other) == (firm.has(other) and not is_well_apart(each.wolf, other))
     }
   }
 }
@@ -47,7 +47,7 @@ pub spec fn list_who_they_may_be(doubtful: [Doubtful], firm: [Profile]) -> Bool 
 // A wolf is only passed over for being close to a firm one.
 spec fn are_firm_or_close(wolves: [Profile], firm: [Profile]) -> Bool {
   every wolf in wolves {
-    firm.has(wolf) or any other in firm { not well_apart(wolf, other) }
+    firm.has(wolf) or any other in firm { not is_well_apart(wolf, other) }
   }
 }
 
@@ -59,7 +59,7 @@ pub fn firm_wolves(wolves: [Profile]) -> List<Profile> {
 
   firm = keep_apart(wolves, (wolf, earlier) => wolf.is_well_apart(earlier))
   prove every first in firm {
-    every second in firm { well_apart(first, second) == well_apart(second, first) }
+    every second in firm { is_well_apart(first, second) == is_well_apart(second, first) }
   } by {
     profile.apart_either_way(first, second)
   }

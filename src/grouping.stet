@@ -33,7 +33,7 @@ pub fn group(evidence: Evidence, ranked: [Sample]) -> List<Group> {
 // The samples that were left out though they don't fit two wolves. Each may be a wolf that the head
 // count misses, because samples that fit it were given to others.
 fn tangled_samples(evidence: Evidence, draft: Draft, samples: [Sample]) -> List<Sample> {
-  samples.filter(sample => not draft.holds(sample) and not draft.fits_several(evidence, sample))
+  samples.filter(sample => not draft.holds(sample) and not draft.fits_two(evidence, sample))
 }
 
 // Makes room for one tangled sample at a time, for as long as that leaves fewer of them. It can
@@ -97,7 +97,7 @@ fn place_in_order(evidence: Evidence, ranked: [Sample]) -> Draft {
       invariant lemmas.count_unplaced(draft.groups(), ranked)
         <= unplaced_before - if has_changed { 1 } else { 0 }
 
-      if draft.holds(sample) or draft.fits_several(evidence, sample) { continue }
+      if draft.holds(sample) or draft.fits_two(evidence, sample) { continue }
       var trial = draft
       if trial.place(evidence, sample) and torn_samples(evidence, trial, ranked).is_empty() {
         proof lemmas.placing_leaves_fewer(draft.groups(), trial.groups(), ranked, sample)
@@ -142,7 +142,7 @@ fn settle(evidence: Evidence, ranked: [Sample]) -> Draft {
 spec fn is_torn(evidence: Evidence, groups: [Group], sample: Sample) -> Bool {
   any home in groups {
     any other in groups {
-      home.has(sample) and other != home and rules.could_be(evidence, sample, other)
+      home.has(sample) and other != home and rules.fits(evidence, sample, other)
     }
   }
 }

@@ -1,8 +1,8 @@
 // Why the steps of the grouping keep its rules.
 import ./evidence { Evidence, Group, Sample }
 import ./rules {
-  are_apart_for_a_reason, are_consistent, are_disjoint, are_sound, are_together_for_a_reason,
-  conflict, could_be, is_cut_off, is_linked, is_placed, told_apart,
+  are_apart_for_a_reason, are_consistent, are_disjoint, are_distinct, are_sound,
+  are_together_for_a_reason, fits, is_cut_off, is_linked, is_placed,
 }
 
 pub proof fn one_home(groups: [Group], sample: Sample) {
@@ -27,10 +27,10 @@ pub spec fn is_join(evidence: Evidence, groups: [Group], sample: Sample, joined:
   joined.has(sample)
     and (every member in joined {
       member == sample
-        or any group in groups { could_be(evidence, sample, group) and group.has(member) }
+        or any group in groups { fits(evidence, sample, group) and group.has(member) }
     })
     and (every group in groups {
-      if could_be(evidence, sample, group) {
+      if fits(evidence, sample, group) {
         every member in group { joined.has(member) }
       }
     })
@@ -45,13 +45,13 @@ pub proof fn joining_is_consistent(
   require is_join(evidence, groups, sample, joined)
   require every first in groups {
     every second in groups {
-      if could_be(evidence, sample, first) and could_be(evidence, sample, second) {
-        not told_apart(evidence, first, second)
+      if fits(evidence, sample, first) and fits(evidence, sample, second) {
+        not are_distinct(evidence, first, second)
       }
     }
   }
 
-  claim not told_apart(evidence, joined, joined)
+  claim not are_distinct(evidence, joined, joined)
 }
 
 pub proof fn joining_stays_apart(
@@ -62,9 +62,9 @@ pub proof fn joining_stays_apart(
   other: Group,
 ) {
   require is_join(evidence, groups, sample, joined), are_apart_for_a_reason(evidence, groups)
-  require groups.has(other), not could_be(evidence, sample, other)
+  require groups.has(other), not fits(evidence, sample, other)
   claim if rules.touch(evidence, joined, other) or rules.touch(evidence, other, joined) {
-    told_apart(evidence, joined, other) and told_apart(evidence, other, joined)
+    are_distinct(evidence, joined, other) and are_distinct(evidence, other, joined)
   }
 }
 
@@ -77,7 +77,7 @@ pub proof fn joining_is_disjoint(
 ) {
   require is_join(evidence, groups, sample, joined), not is_placed(groups, sample)
   require groups.count(group => group.has(member)) <= 1
-  claim (groups.filter(group => not could_be(evidence, sample, group)) + [joined]).count(
+  claim (groups.filter(group => not fits(evidence, sample, group)) + [joined]).count(
     group => group.has(member)
   ) <= 1
 }
@@ -115,8 +115,8 @@ pub proof fn placing_keeps_rules(evidence: Evidence, groups: [Group], sample: Sa
     }
   }
 
-  fitted = groups.filter(group => could_be(evidence, sample, group))
-  kept = groups.filter(group => not could_be(evidence, sample, group))
+  fitted = groups.filter(group => fits(evidence, sample, group))
+  kept = groups.filter(group => not fits(evidence, sample, group))
   joined = fitted.flat_map(group => group) + [sample]
   prove rules.with_placed(evidence, groups, sample) == kept + [joined]
   prove every member: Sample {
@@ -130,7 +130,7 @@ pub proof fn placing_keeps_rules(evidence: Evidence, groups: [Group], sample: Sa
   joining_is_linked(evidence, groups, sample, joined)
   prove every other in kept {
     if rules.touch(evidence, joined, other) or rules.touch(evidence, other, joined) {
-      told_apart(evidence, joined, other) and told_apart(evidence, other, joined)
+      are_distinct(evidence, joined, other) and are_distinct(evidence, other, joined)
     }
   } by {
     joining_stays_apart(evidence, groups, sample, joined, other)

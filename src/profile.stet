@@ -1,4 +1,5 @@
-// A wolf's profile, which combines its samples' markers, and what tells two profiles apart.
+// A wolf's profile, which combines its samples' markers, and what tells two profiles apart. As in
+// rules.stet, a term that checks a method has that method's name.
 part profile_lemmas
 
 import ./difference
@@ -28,9 +29,9 @@ pub spec fn Profile.holds(self, sample: Sample) -> Bool {
   any each in @results { each.sample == sample }
 }
 
-pub spec fn differ(first: Profile, second: Profile, number: Int) -> Bool {
+pub spec fn differs_at(first: Profile, second: Profile, number: Int) -> Bool {
   any ours in first.results {
-    any theirs in second.results { rules.disagree(ours.markers, theirs.markers, number) }
+    any theirs in second.results { rules.differ_at(ours.markers, theirs.markers, number) }
   }
 }
 
@@ -38,20 +39,22 @@ spec fn count_readings(wolf: Profile, number: Int) -> Int {
   wolf.results.count(each => markers.alleles(each.markers, number) is not none)
 }
 
-spec fn has_confirmed(wolf: Profile, number: Int) -> Bool {
+spec fn is_confirmed_at(wolf: Profile, number: Int) -> Bool {
   any each in wolf.results { markers.is_confirmed(each.markers, number) }
 }
 
-pub spec fn is_borne_out(wolf: Profile, number: Int) -> Bool {
-  count_readings(wolf, number) >= 2 or has_confirmed(wolf, number)
+pub spec fn is_borne_out_at(wolf: Profile, number: Int) -> Bool {
+  count_readings(wolf, number) >= 2 or is_confirmed_at(wolf, number)
 }
 
 // The wolf has half of the other's marker, and neither three samples nor the lab rule out more.
-pub spec fn may_have_lost(wolf: Profile, other: Profile, number: Int) -> Bool {
+pub spec fn may_have_lost_at(wolf: Profile, other: Profile, number: Int) -> Bool {
   count_readings(wolf, number) < 3
-    and not has_confirmed(wolf, number)
+    and not is_confirmed_at(wolf, number)
     and any ours in wolf.results {
-      any theirs in other.results { rules.has_half_of(ours.markers, theirs.markers, number) }
+      any theirs in other.results {
+        rules.looks_like_lost_allele(ours.markers, theirs.markers, number)
+      }
     }
 }
 
@@ -61,32 +64,32 @@ spec fn differ_at_four(first: Profile, second: Profile) -> Bool {
   any numbers: List<Int> {
     numbers.size >= 4
       and numbers.all_distinct(number => number)
-      and every number in numbers { differ(first, second, number) }
+      and every number in numbers { differs_at(first, second, number) }
   }
 }
 
 // They differ at three markers at most, and one or the other may have lost an allele at each.
 pub spec fn differ_only_by_losses(first: Profile, second: Profile) -> Bool {
   not differ_at_four(first, second) and every number: Int {
-    if differ(first, second, number) {
-      may_have_lost(first, second, number) or may_have_lost(second, first, number)
+    if differs_at(first, second, number) {
+      may_have_lost_at(first, second, number) or may_have_lost_at(second, first, number)
     }
   }
 }
 
 // They differ at this marker, and no lost allele could explain it.
 pub spec fn clearly_differ(first: Profile, second: Profile, number: Int) -> Bool {
-  differ(first, second, number)
-    and not may_have_lost(first, second, number)
-    and not may_have_lost(second, first, number)
+  differs_at(first, second, number)
+    and not may_have_lost_at(first, second, number)
+    and not may_have_lost_at(second, first, number)
 }
 
 // They differ at four markers, or clearly at two, or clearly at one that's borne out in each.
-pub spec fn well_apart(first: Profile, second: Profile) -> Bool {
+pub spec fn is_well_apart(first: Profile, second: Profile) -> Bool {
   differ_at_four(first, second) or any number: Int {
     clearly_differ(first, second, number)
       and ((any another: Int { another != number and clearly_differ(first, second, another) })
-        or (is_borne_out(first, number) and is_borne_out(second, number)))
+        or (is_borne_out_at(first, number) and is_borne_out_at(second, number)))
   }
 }
 
@@ -150,7 +153,7 @@ fn Profile.has(self, number: Int) -> Bool {
 fn Profile.count_read(self) -> Int { @numbers().count(number => @has(number)) }
 
 fn Profile.differs_at(self, other: Profile, number: Int) -> Bool {
-  claim result == differ(self, other, number)
+  claim result == differs_at(self, other, number)
 
   @results.any(ours => {
     other.results.any(theirs => difference.differ_at(ours.markers, theirs.markers, number))
@@ -165,7 +168,7 @@ pub fn any_differ_at(profiles: [Profile], number: Int) -> Bool {
 
 // The numbers of the markers at which the two profiles differ.
 pub fn Profile.differences(self, other: Profile) -> List<Int> {
-  claim every number: Int { result.has(number) == differ(self, other, number) }
+  claim every number: Int { result.has(number) == differs_at(self, other, number) }
   claim result.all_distinct(number => number)
   claim (result.size >= 4) == differ_at_four(self, other)
 
@@ -179,16 +182,18 @@ fn Profile.is_confirmed_at(self, number: Int) -> Bool {
 }
 
 pub fn Profile.is_borne_out_at(self, number: Int) -> Bool {
-  claim result == is_borne_out(self, number)
+  claim result == is_borne_out_at(self, number)
 
   @readings(number).size >= 2 or @is_confirmed_at(number)
 }
 
 pub fn Profile.may_have_lost_at(self, other: Profile, number: Int) -> Bool {
-  claim result == may_have_lost(self, other, number)
+  claim result == may_have_lost_at(self, other, number)
 
   @readings(number).size < 3 and not @is_confirmed_at(number) and @results.any(ours => {
-    other.results.any(theirs => difference.is_half_at(ours.markers, theirs.markers, number))
+    other.results.any(
+      theirs => difference.looks_like_lost_allele(ours.markers, theirs.markers, number)
+    )
   })
 }
 
@@ -203,7 +208,7 @@ fn Profile.clear_differences(self, other: Profile) -> List<Int> {
 
 // It would take more than one wrong reading, or a few lost alleles, to make these two of one wolf.
 pub fn Profile.is_well_apart(self, other: Profile) -> Bool {
-  claim result == well_apart(self, other)
+  claim result == is_well_apart(self, other)
 
   if @differences(other).size >= 4 { return true }
   match @clear_differences(other) {

@@ -2,7 +2,7 @@
 part of profile
 
 proof fn counting_finds_four(first: Profile, second: Profile, found: List<Int>) {
-  require every number: Int { found.has(number) == differ(first, second, number) }
+  require every number: Int { found.has(number) == differs_at(first, second, number) }
   require found.all_distinct(number => number)
   claim (found.size >= 4) == differ_at_four(first, second)
 
@@ -17,5 +17,5 @@ proof fn counting_finds_four(first: Profile, second: Profile, found: List<Int>) 
 }
 
 pub proof fn apart_either_way(first: Profile, second: Profile) {
-  claim well_apart(first, second) == well_apart(second, first)
+  claim is_well_apart(first, second) == is_well_apart(second, first)
 }

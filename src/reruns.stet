@@ -6,7 +6,7 @@ import ./firmness { Doubtful }
 import ./grouping_lemmas
 import ./ledger { Ledger, Standing }
 import ./markers
-import ./profile { Profile, differ, well_apart }
+import ./profile { Profile, differs_at, is_well_apart }
 import ./register { Register }
 import ./rules
 import ./strays { Stray }
@@ -24,7 +24,7 @@ pub spec fn verdicts_follow_markers(register: Register) -> Bool {
     every b: Sample {
       if register.ledger.result(a) is some(first)
           and register.ledger.result(b) is some(second)
-          and every number: Int { not rules.disagree(first, second, number) } {
+          and every number: Int { not rules.differ_at(first, second, number) } {
         register.evidence.verdict(a, b) != :conflicting
           and if markers.is_complete(first) and register.evidence.verdict(b, b) == :matching {
             register.evidence.verdict(a, b) == :matching
@@ -37,7 +37,7 @@ pub spec fn verdicts_follow_markers(register: Register) -> Bool {
 // These are two of the register's wolves, and they aren't well apart.
 spec fn may_be_one_wolf(register: Register, first: Profile, second: Profile) -> Bool {
   first.label != second.label
-    and not well_apart(first, second)
+    and not is_well_apart(first, second)
     and (any wolf in register.roster.wolves { first.describes(register.ledger, wolf) })
     and any wolf in register.roster.wolves { second.describes(register.ledger, wolf) }
 }
@@ -123,12 +123,12 @@ spec fn is_about(request: Request, wolf: Profile) -> Bool {
 
 // The doubtful wolf has a complete sample, and yet doesn't differ from the firm one.
 spec fn has_nothing_to_run(doubtful: Profile, firm: Profile) -> Bool {
-  (every number: Int { not differ(doubtful, firm, number) })
+  (every number: Int { not differs_at(doubtful, firm, number) })
     and any each in doubtful.results { markers.is_complete(each.markers) }
 }
 
 spec fn is_looked_into(doubtful: Profile, firm: Profile, wanted: Set<Request>) -> Bool {
-  well_apart(doubtful, firm)
+  is_well_apart(doubtful, firm)
     or has_nothing_to_run(doubtful, firm)
     or any request in wanted { is_about(request, doubtful) or is_about(request, firm) }
 }
@@ -159,7 +159,7 @@ fn wolf_requests(doubtful: [Doubtful]) -> Set<Request> {
 
 // What would show whether a doubtful wolf is this firm one.
 fn to_settle(doubtful: Profile, firm: Profile) -> List<Request> {
-  claim well_apart(doubtful, firm) or has_nothing_to_run(doubtful, firm) or not result.is_empty()
+  claim is_well_apart(doubtful, firm) or has_nothing_to_run(doubtful, firm) or not result.is_empty()
   claim every request in result { is_about(request, doubtful) or is_about(request, firm) }
 
   differences = doubtful.differences(firm)
@@ -172,8 +172,8 @@ fn to_settle(doubtful: Profile, firm: Profile) -> List<Request> {
 // The wolf's readings of this marker, if nothing bears them out or they may have lost an allele.
 fn weak_readings(wolf: Profile, other: Profile, number: Int) -> List<Request> {
   claim every request in result { is_about(request, wolf) }
-  claim if differ(wolf, other, number) and result.is_empty() {
-    profile.is_borne_out(wolf, number) and not profile.may_have_lost(wolf, other, number)
+  claim if differs_at(wolf, other, number) and result.is_empty() {
+    profile.is_borne_out_at(wolf, number) and not profile.may_have_lost_at(wolf, other, number)
   }
 
   if wolf.is_borne_out_at(number) and not wolf.may_have_lost_at(other, number) { return [] }

@@ -18,7 +18,7 @@ proof fn there_is_something_to_run(register: Register, doubtful: Profile, firm: 
 
   prove register.evidence.verdict(complete.sample, firm.results[0].sample) == :matching
   prove wolves[j].samples.has(firm.results[0].sample)
-  prove rules.could_be(register.evidence, complete.sample, wolves[j].samples)
+  prove rules.fits(register.evidence, complete.sample, wolves[j].samples)
   spec groups = wolves.map(wolf => wolf.samples)
   prove groups[i].has(complete.sample) and groups[i] == groups[j] and i != j
   grouping_lemmas.one_home(groups, complete.sample)

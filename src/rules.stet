@@ -1,26 +1,27 @@
 // Terms for claims about wolves and results. They read only the verdicts and the alleles, and share
-// no other code with what they judge.
+// no other code with what they judge. A term that checks a function has that function's name, so
+// `fits` here checks `Evidence.fits`.
 import ./evidence { Evidence, Group, Sample }
 import ./markers { Markers, alleles }
 
-pub spec fn conflict(evidence: Evidence, a: Sample, b: Sample) -> Bool {
+pub spec fn are_conflicting(evidence: Evidence, a: Sample, b: Sample) -> Bool {
   a != b and evidence.verdict(a, b) == :conflicting
 }
 
-pub spec fn could_be(evidence: Evidence, sample: Sample, wolf: [Sample]) -> Bool {
-  (every other in wolf { not conflict(evidence, sample, other) })
+pub spec fn fits(evidence: Evidence, sample: Sample, wolf: [Sample]) -> Bool {
+  (every other in wolf { not are_conflicting(evidence, sample, other) })
     and (any other in wolf { evidence.verdict(sample, other) == :matching })
 }
 
-pub spec fn told_apart(evidence: Evidence, first: [Sample], second: [Sample]) -> Bool {
+pub spec fn are_distinct(evidence: Evidence, first: [Sample], second: [Sample]) -> Bool {
   any a in first {
-    any b in second { conflict(evidence, a, b) }
+    any b in second { are_conflicting(evidence, a, b) }
   }
 }
 
-pub spec fn any_told_apart(evidence: Evidence, wolves: [Group]) -> Bool {
+pub spec fn any_distinct(evidence: Evidence, wolves: [Group]) -> Bool {
   any first in wolves {
-    any second in wolves { first != second and told_apart(evidence, first, second) }
+    any second in wolves { first != second and are_distinct(evidence, first, second) }
   }
 }
 
@@ -37,7 +38,7 @@ pub spec fn are_disjoint(wolves: [Group]) -> Bool {
 
 // No wolf holds two samples that conflict.
 pub spec fn are_consistent(evidence: Evidence, wolves: [Group]) -> Bool {
-  every wolf in wolves { not told_apart(evidence, wolf, wolf) }
+  every wolf in wolves { not are_distinct(evidence, wolf, wolf) }
 }
 
 // No wolf holds a sample that fits another wolf.
@@ -45,7 +46,7 @@ pub spec fn are_unambiguous(evidence: Evidence, wolves: [Group]) -> Bool {
   every wolf in wolves {
     every sample in wolf {
       every other in wolves {
-        if could_be(evidence, sample, other) { other == wolf }
+        if fits(evidence, sample, other) { other == wolf }
       }
     }
   }
@@ -55,7 +56,9 @@ pub spec fn are_unambiguous(evidence: Evidence, wolves: [Group]) -> Bool {
 pub spec fn are_apart_for_a_reason(evidence: Evidence, wolves: [Group]) -> Bool {
   every first in wolves {
     every second in wolves {
-      if first != second and touch(evidence, first, second) { told_apart(evidence, first, second) }
+      if first != second and touch(evidence, first, second) {
+        are_distinct(evidence, first, second)
+      }
     }
   }
 }
@@ -93,17 +96,17 @@ pub spec fn is_placed(wolves: [Group], sample: Sample) -> Bool {
 pub spec fn fits_two(evidence: Evidence, wolves: [Group], sample: Sample) -> Bool {
   any first in wolves {
     any second in wolves {
-      could_be(evidence, sample, first)
-        and could_be(evidence, sample, second)
-        and told_apart(evidence, first, second)
+      fits(evidence, sample, first)
+        and fits(evidence, sample, second)
+        and are_distinct(evidence, first, second)
     }
   }
 }
 
 // The wolves as they'd be if the sample and all those that it fits were one.
 pub spec fn with_placed(evidence: Evidence, wolves: [Group], sample: Sample) -> [Group] {
-  joined = wolves.filter(wolf => could_be(evidence, sample, wolf)).flat_map(wolf => wolf) + [sample]
-  wolves.filter(wolf => not could_be(evidence, sample, wolf)) + [joined]
+  joined = wolves.filter(wolf => fits(evidence, sample, wolf)).flat_map(wolf => wolf) + [sample]
+  wolves.filter(wolf => not fits(evidence, sample, wolf)) + [joined]
 }
 
 // A sample is only left out if it fits two distinct wolves, or if placing it would leave some
@@ -146,19 +149,19 @@ pub spec fn replaces(
   if any wolf in wolves { share_a_sample(wolf, earlier) } {
     share_a_sample(heir, earlier)
   } else {
-    any sample in earlier { could_be(evidence, sample, heir) }
+    any sample in earlier { fits(evidence, sample, heir) }
   }
 }
 
 // Both results have this marker, with different alleles.
-pub spec fn disagree(first: Markers, second: Markers, number: Int) -> Bool {
+pub spec fn differ_at(first: Markers, second: Markers, number: Int) -> Bool {
   alleles(first, number) is some(ours)
     and alleles(second, number) is some(theirs)
     and ours != theirs
 }
 
 // The first has one allele twice at this marker, and the second has that allele and another.
-pub spec fn has_half_of(first: Markers, second: Markers, number: Int) -> Bool {
+pub spec fn looks_like_lost_allele(first: Markers, second: Markers, number: Int) -> Bool {
   alleles(first, number) is some((a, b))
     and alleles(second, number) is some((c, d))
     and a == b

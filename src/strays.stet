@@ -32,7 +32,7 @@ spec fn strays_from_all(register: Register, sample: Sample) -> Bool {
   register.ledger.result(sample) is some(read)
     and read.any(marker => marker is not none)
     and every wolf in register.roster.wolves {
-      any other in wolf.samples { rules.conflict(register.evidence, sample, other) }
+      any other in wolf.samples { rules.are_conflicting(register.evidence, sample, other) }
     }
 }
 
@@ -52,11 +52,11 @@ spec fn are_sorted_out(evidence: Evidence, all: [Stray]) -> Bool {
   every stray in all {
     if stray.same_as is some(extra) {
       all.has(Stray { sample: extra, same_as: none })
-        and not rules.conflict(evidence, stray.sample, extra)
+        and not rules.are_conflicting(evidence, stray.sample, extra)
     } else {
       every other in all {
         if other.same_as is none and other != stray {
-          rules.conflict(evidence, stray.sample, other.sample)
+          rules.are_conflicting(evidence, stray.sample, other.sample)
         }
       }
     }
