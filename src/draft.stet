@@ -3,8 +3,10 @@
 part draft_lemmas
 
 import ./evidence { Evidence, Group, Sample }
-import ./grouping_lemmas as lemmas
-import ./rules { are_sound, fits, fits_two, is_placed }
+import ./rules {
+  are_apart_for_a_reason, are_consistent, are_disjoint, are_distinct, are_sound,
+  are_together_for_a_reason, fits, fits_two, is_cut_off, is_linked, is_placed,
+}
 
 pub type Draft {
   // A group that's joined to others leaves its slot empty, so that no other group has to move.
@@ -125,7 +127,7 @@ pub fn Draft.place(edit self, evidence: Evidence, sample: Sample) -> Bool {
   proof distinct_fits_are_two(evidence, @groups(), sample, fitted)
   if evidence.any_distinct(fitted) { return false }
 
-  proof lemmas.placing_keeps_rules(evidence, @groups(), sample)
+  proof placing_keeps_rules(evidence, @groups(), sample)
   joined = fitted.flat_map(group => group) + [sample]
   proof joining_takes_whole_slots(self, positions, sample, joined)
   spec before = @slots

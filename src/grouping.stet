@@ -1,7 +1,8 @@
 // Groups samples into wolves. It starts afresh each time, so no match outlives its evidence.
+part grouping_lemmas
+
 import ./draft { Draft }
 import ./evidence { Evidence, Group, Sample }
-import ./grouping_lemmas as lemmas
 import ./rules { are_sound, are_unambiguous, hold_only, is_accounted_for, is_placed }
 
 // `ranked` lists the samples with the most complete first. Any that the result leaves out are
@@ -84,9 +85,9 @@ fn place_in_order(evidence: Evidence, ranked: [Sample]) -> Draft {
   // A sample that was set aside may have lost its second wolf since. A placement can make room for
   // another, so this repeats until there are none.
   loop {
-    decreases lemmas.count_unplaced(draft.groups(), ranked)
+    decreases count_unplaced(draft.groups(), ranked)
 
-    spec unplaced_before = lemmas.count_unplaced(draft.groups(), ranked)
+    spec unplaced_before = count_unplaced(draft.groups(), ranked)
     var has_changed = false
     for at, sample in ranked {
       invariant are_sound(evidence, draft.groups())
@@ -94,13 +95,13 @@ fn place_in_order(evidence: Evidence, ranked: [Sample]) -> Draft {
         and hold_only(draft.groups(), ranked)
       invariant has_changed
         or every done in ranked[..at] { is_accounted_for(evidence, draft.groups(), done) }
-      invariant lemmas.count_unplaced(draft.groups(), ranked)
+      invariant count_unplaced(draft.groups(), ranked)
         <= unplaced_before - if has_changed { 1 } else { 0 }
 
       if draft.holds(sample) or draft.fits_two(evidence, sample) { continue }
       var trial = draft
       if trial.place(evidence, sample) and torn_samples(evidence, trial, ranked).is_empty() {
-        proof lemmas.placing_leaves_fewer(draft.groups(), trial.groups(), ranked, sample)
+        proof placing_leaves_fewer(draft.groups(), trial.groups(), ranked, sample)
         draft = trial
         has_changed = true
       }
@@ -135,7 +136,7 @@ fn settle(evidence: Evidence, ranked: [Sample]) -> Draft {
     if torn.is_empty() { return draft }
     spec before = set_aside
     set_aside.extend(torn)
-    proof lemmas.setting_aside_leaves_fewer(before, set_aside, ranked, torn[0])
+    proof setting_aside_leaves_fewer(before, set_aside, ranked, torn[0])
   }
 }
 

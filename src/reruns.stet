@@ -3,7 +3,6 @@ part reruns_lemmas
 
 import ./evidence { Sample }
 import ./firmness { Doubtful }
-import ./grouping_lemmas
 import ./ledger { Ledger, Standing }
 import ./markers
 import ./profile { Profile, differs_at, is_well_apart }

@@ -21,7 +21,7 @@ proof fn there_is_something_to_run(register: Register, doubtful: Profile, firm: 
   prove rules.fits(register.evidence, complete.sample, wolves[j].samples)
   spec groups = wolves.map(wolf => wolf.samples)
   prove groups[i].has(complete.sample) and groups[i] == groups[j] and i != j
-  grouping_lemmas.one_home(groups, complete.sample)
+  one_home(groups, complete.sample)
 }
 
 // A request about a wolf names one of its standing samples, and so reaches the lab.
@@ -49,4 +49,15 @@ proof fn looking_into_asks_the_lab(
     there_is_something_to_run(register, each.wolf, firm)
     prove any request in wanted { is_about(request, each.wolf) or is_about(request, firm) }
   }
+}
+
+proof fn one_home(groups: [evidence.Group], sample: Sample) {
+  require groups.count(group => group.has(sample)) <= 1
+  claim every first in groups {
+    every second in groups {
+      if first.has(sample) and second.has(sample) { first == second }
+    }
+  }
+
+  if groups.size > 0 { one_home(groups[..groups.size - 1], sample) }
 }
