@@ -85,25 +85,32 @@ pub fn Draft.rivals(self, evidence: Evidence, sample: Sample) -> List<Group> {
   @slots_near(evidence, sample).filter(at => @slot_of.get(sample) != at).map(at => @slots[at])
 }
 
-fn Draft.fitted_slots(self, evidence: Evidence, sample: Sample) -> List<Size> {
-  claim every at: Size {
-    result.has(at) == (at < @slots.size and fits(evidence, sample, @slots[at]))
+// The slots of the groups that the sample fits, or none if two of those are distinct.
+fn Draft.slots_to_join(self, evidence: Evidence, sample: Sample) -> List<Size>? {
+  claim if are_sound(evidence, @groups()) {
+    (result is none) == fits_two(evidence, @groups(), sample)
   }
 
-  claim every at in result { at < @slots.size }
-  claim result.map(at => @slots[at]) == @groups().filter(group => fits(evidence, sample, group))
+  claim if result is some(positions) {
+    (every at: Size {
+      positions.has(at) == (at < @slots.size and fits(evidence, sample, @slots[at]))
+    })
+      and (every at in positions { at < @slots.size })
+      and positions.map(at => @slots[at])
+        == @groups().filter(group => fits(evidence, sample, group))
+  }
 
   positions = @slots_near(evidence, sample).filter(at => evidence.fits(sample, @slots[at]))
   proof picking_is_filtering(evidence, sample, @slots, positions)
-  positions
+  fitted = positions.map(at => @slots[at])
+  proof distinct_fits_are_two(evidence, @groups(), sample, fitted)
+  if evidence.any_distinct(fitted) { none } else { positions }
 }
 
 pub fn Draft.fits_two(self, evidence: Evidence, sample: Sample) -> Bool {
   claim if are_sound(evidence, @groups()) { result == fits_two(evidence, @groups(), sample) }
 
-  fitted = @fitted_slots(evidence, sample).map(at => @slots[at])
-  proof distinct_fits_are_two(evidence, @groups(), sample, fitted)
-  evidence.any_distinct(fitted)
+  @slots_to_join(evidence, sample) is none
 }
 
 // Makes one group of the sample and all the groups that it fits, unless two of those are distinct.
@@ -122,13 +129,9 @@ pub fn Draft.place(edit self, evidence: Evidence, sample: Sample) -> Bool {
     if is_placed(old @groups(), member) { is_placed(@groups(), member) }
   }
 
-  positions = @fitted_slots(evidence, sample)
-  fitted = positions.map(at => @slots[at])
-  proof distinct_fits_are_two(evidence, @groups(), sample, fitted)
-  if evidence.any_distinct(fitted) { return false }
-
+  positions = @slots_to_join(evidence, sample) else return false
   proof placing_keeps_rules(evidence, @groups(), sample)
-  joined = fitted.flat_map(group => group) + [sample]
+  joined = positions.map(at => @slots[at]).flat_map(group => group) + [sample]
   proof joining_takes_whole_slots(self, positions, sample, joined)
   spec before = @slots
   @replace(positions, joined)
