@@ -46,6 +46,8 @@ pub fn Evidence.record(edit self, a: Sample, b: Sample, verdict: Verdict) {
   }
 }
 
+// Forgets every verdict on these samples. Their partners have to stay, since `linked_to` only finds
+// an earlier match among those, and without it a retirement would lose some of its causes.
 pub fn Evidence.forget(edit self, samples: Set<Sample>) {
   claim every a: Sample {
     every b: Sample {

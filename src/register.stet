@@ -1,14 +1,13 @@
 // The new register. It asks the Python comparison about each result, and regroups after each day.
 import ./evidence { Evidence, Group, Sample }
 import ./grouping
-import ./ledger { Change, Ledger, Standing }
-import ./legacy { Animal, Legacy }
-import ./markers { Markers }
+import ./ledger { Change, Ledger }
+import ./legacy { Animal }
 import ./roster { Label, Retirement, Roster, format_label }
 import ./rules
 import ./transcript { Transcript }
 import ./verdicts
-import ./winter { News, Notice }
+import ./winter { Notice }
 
 pub type Register {
   pub readonly ledger: Ledger = Ledger.new(),

@@ -5,6 +5,7 @@ import ./helpers {
 }
 import ./invent
 import ./markers { Markers }
+import ./winter { News }
 
 fn after(words: Str) -> Register { Register.after(notices(words)) }
 

@@ -1,7 +1,7 @@
 // What the lab should run again to settle the doubts.
 part reruns_lemmas
 
-import ./evidence { Sample }
+import ./evidence { Group, Sample }
 import ./firmness { Doubtful }
 import ./ledger { Ledger, Standing }
 import ./markers

@@ -51,7 +51,7 @@ proof fn looking_into_asks_the_lab(
   }
 }
 
-proof fn one_home(groups: [evidence.Group], sample: Sample) {
+proof fn one_home(groups: [Group], sample: Sample) {
   require groups.count(group => group.has(sample)) <= 1
   claim every first in groups {
     every second in groups {

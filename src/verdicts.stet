@@ -3,7 +3,7 @@ part verdicts_lemmas
 
 import ./evidence { Evidence, Sample }
 import ./ledger { Ledger, Standing }
-import ./legacy { Legacy, Link, Verdict }
+import ./legacy { Link, Verdict }
 import ./transcript { Transcript, says }
 
 // If both samples stand, the stored verdict is one that Python gave on the results that they have
