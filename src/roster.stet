@@ -2,6 +2,7 @@
 part roster_lemmas
 
 import time
+import ./archive { Archive, was_left_with }
 import ./evidence { Evidence, Group, Sample }
 import ./index { Index }
 import ./rules { replaces, share_a_sample }
@@ -140,7 +141,7 @@ pub fn Roster.relabel(edit self, evidence: Evidence, groups: [Group], date: time
   }
 
   group_index = Index.of(groups)
-  retired_index = Index.of(@retirements.map(retired => retired.wolf.samples))
+  archive = Archive.of(@retirements)
   successions = @wolves.map(wolf => Succession {
     wolf,
     heirs: heirs(evidence, groups, group_index, wolf.samples),
@@ -179,7 +180,7 @@ pub fn Roster.relabel(edit self, evidence: Evidence, groups: [Group], date: time
     }
 
     label = kept_label(successions, at) else issue_label(edit issued)
-    var known_as = inherited_labels(successions, @retirements, retired_index, at, samples)
+    var known_as = inherited_labels(successions, archive, at, samples)
     known_as.add(label)
     wolves.push(Wolf { label, samples, known_as })
   }
@@ -243,13 +244,6 @@ spec fn names_its_heirs(
       retired.heirs.has(wolf.label)
         == replaces(evidence, groups, wolf.samples, retired.wolf.samples)
     }
-}
-
-// The label led to a retired wolf that last had one of these samples.
-spec fn was_left_with(retirements: [Retirement], label: Label, samples: [Sample]) -> Bool {
-  any retired in retirements {
-    retired.wolf.known_as.has(label) and share_a_sample(samples, retired.wolf.samples)
-  }
 }
 
 // The label led to a wolf that the group at this position replaces.
@@ -323,51 +317,25 @@ fn kept_label(successions: [Succession], at: Size) -> Label? {
 // retired wolf whose sample it holds, since that sample may have been out of use on the day.
 fn inherited_labels(
   successions: [Succession],
-  retirements: [Retirement],
-  retired_index: Index,
+  archive: Archive,
   at: Size,
   samples: [Sample],
 ) -> Set<Label> {
-  proved require retired_index.lists == retirements.map(retired => retired.wolf.samples)
   claim every each in successions {
     if each.heirs.has(at) { inherits(result, each.wolf) }
   }
 
-  claim every retired in retirements {
+  claim every retired in archive.retirements {
     if share_a_sample(samples, retired.wolf.samples) { inherits(result, retired.wolf) }
   }
 
   claim every label in result {
-    is_handed_to(successions, label, at) or was_left_with(retirements, label, samples)
+    is_handed_to(successions, label, at) or was_left_with(archive.retirements, label, samples)
   }
 
-  var labels = labels_left_with(retirements, retired_index, samples)
+  var labels = archive.labels_left_with(samples)
   for succession in successions {
     if succession.heirs.has(at) { labels.add_all(succession.wolf.known_as) }
-  }
-
-  labels
-}
-
-fn labels_left_with(
-  retirements: [Retirement],
-  retired_index: Index,
-  samples: [Sample],
-) -> Set<Label> {
-  proved require retired_index.lists == retirements.map(retired => retired.wolf.samples)
-  claim every label: Label {
-    result.has(label) == was_left_with(retirements, label, samples)
-  }
-
-  var labels = Set<Label>()
-  sharing = retired_index.holding(samples)
-  for done, at in sharing {
-    invariant every label: Label {
-      labels.has(label)
-        == any each in sharing[..done] { retirements[each].wolf.known_as.has(label) }
-    }
-
-    labels.add_all(retirements[at].wolf.known_as)
   }
 
   labels
