@@ -140,77 +140,12 @@ pub fn Roster.relabel(edit self, evidence: Evidence, groups: [Group], date: time
       or any retired in @retirements { retired.wolf == earlier }
   }
 
-  group_index = Index.of(groups)
-  archive = Archive.of(@retirements)
-  successions = @wolves.map(wolf => Succession {
-    wolf,
-    heirs: heirs(evidence, groups, group_index, wolf.samples),
-  })
-
-  var wolves = List<Wolf>(), issued = @labels_issued
-  for at, samples in groups {
-    invariant wolves.size == at and issued >= @labels_issued
-    invariant every i, wolf in wolves {
-      wolf.samples == groups[i] and wolf.known_as.has(wolf.label) and wolf.label <= issued
-    }
-
-    invariant every i, wolf in wolves {
-      wolf.label > @labels_issued
-        or any each in successions { each.wolf.label == wolf.label and each.heirs == [i] }
-    }
-
-    invariant every i, wolf in wolves {
-      every each in successions {
-        if each.heirs.has(i) { inherits(wolf.known_as, each.wolf) }
-      }
-    }
-
-    invariant every i, wolf in wolves {
-      every label in wolf.known_as {
-        label == wolf.label
-          or is_handed_to(successions, label, i)
-          or was_left_with(@retirements, label, wolf.samples)
-      }
-    }
-
-    invariant every i, wolf in wolves {
-      every each in successions {
-        if each.heirs == [i] { wolf.label <= each.wolf.label }
-      }
-    }
-
-    label = kept_label(successions, at) else issue_label(edit issued)
-    var known_as = inherited_labels(successions, archive, at, samples)
-    known_as.add(label)
-    wolves.push(Wolf { label, samples, known_as })
-  }
-
+  successions = find_successions(evidence, groups, @wolves)
+  var issued = @labels_issued
+  wolves = give_labels(groups, successions, Archive.of(@retirements), edit issued)
   retiring = retire(successions, wolves, date)
-  prove every retired in retiring { names_its_heirs(evidence, groups, wolves, retired) } by {
-    prove any each in successions {
-      each.wolf == retired.wolf and retired.heirs == each.heirs.map(at => wolves[at].label)
-    }
-
-    labeling_names_heirs(
-      evidence,
-      groups,
-      wolves,
-      retired,
-      heirs(evidence, groups, group_index, retired.wolf.samples),
-    )
-  }
-
-  // A wolf that holds a sample of one that's retiring is its heir, and so answers to its label.
-  prove every each in successions {
-    every at, wolf in wolves {
-      if share_a_sample(wolf.samples, each.wolf.samples) { wolf.known_as.has(each.wolf.label) }
-    }
-  } by {
-    holding_is_replacing(evidence, groups, each.wolf.samples)
-    prove each.wolf.known_as.has(each.wolf.label)
-    prove if share_a_sample(groups[at], each.wolf.samples) { each.heirs.has(at) }
-  }
-
+  proof retiring_names_heirs(evidence, groups, successions, wolves, retiring)
+  proof holders_inherit(evidence, groups, successions, wolves)
   @retirements.extend(retiring)
   @wolves = wolves
   @labels_issued = issued
@@ -251,19 +186,26 @@ spec fn is_handed_to(successions: [Succession], label: Label, at: Size) -> Bool 
   any each in successions { each.wolf.known_as.has(label) and each.heirs.has(at) }
 }
 
-fn issue_label(edit issued: Int) -> Label {
-  issued += 1
-  issued
+spec fn lists_its_heirs(evidence: Evidence, groups: [Group], each: Succession) -> Bool {
+  (every at in each.heirs { at < groups.size }) and every at, group in groups {
+    each.heirs.has(at) == replaces(evidence, groups, group, each.wolf.samples)
+  }
 }
 
-fn retire(successions: [Succession], wolves: [Wolf], date: time.Date) -> List<Retirement> {
-  successions
-    .filter(each => not wolves.any(wolf => wolf.label == each.wolf.label))
-    .map(each => Retirement {
-      date,
-      wolf: each.wolf,
-      heirs: each.heirs.map(at => wolves[at].label),
-    })
+fn find_successions(evidence: Evidence, groups: [Group], earlier: [Wolf]) -> List<Succession> {
+  claim result.map(each => each.wolf) == earlier
+  claim every each in result { lists_its_heirs(evidence, groups, each) }
+  claim every each in result {
+    every at in 0..groups.size {
+      (each.heirs == [at]) == is_sole_heir(evidence, groups, at, each.wolf.samples)
+    }
+  }
+
+  group_index = Index.of(groups)
+  earlier.map(wolf => Succession {
+    wolf,
+    heirs: heirs(evidence, groups, group_index, wolf.samples),
+  })
 }
 
 // A wolf is replaced by the groups that hold its samples. If none does, it's replaced by those that
@@ -299,6 +241,81 @@ fn positions(groups: [Group], is_wanted: pure fn([Sample]) -> Bool) -> List<Size
   }
 
   found
+}
+
+// The wolf at this position has the oldest label of those that it alone replaces, or a new one.
+spec fn has_right_label(wolf: Wolf, at: Size, successions: [Succession], issued: Int) -> Bool {
+  (wolf.label > issued
+      or any each in successions { each.wolf.label == wolf.label and each.heirs == [at] })
+    and every each in successions {
+      if each.heirs == [at] { wolf.label <= each.wolf.label }
+    }
+}
+
+// The wolf at this position answers to its own label, to those that it inherits, and to no other.
+spec fn has_right_aliases(
+  wolf: Wolf,
+  at: Size,
+  successions: [Succession],
+  retirements: [Retirement],
+) -> Bool {
+  wolf.known_as.has(wolf.label)
+    and (every each in successions {
+      if each.heirs.has(at) { inherits(wolf.known_as, each.wolf) }
+    })
+    and (every retired in retirements {
+      if share_a_sample(wolf.samples, retired.wolf.samples) {
+        inherits(wolf.known_as, retired.wolf)
+      }
+    })
+    and every label in wolf.known_as {
+      label == wolf.label
+        or is_handed_to(successions, label, at)
+        or was_left_with(retirements, label, wolf.samples)
+    }
+}
+
+// Makes a wolf of each group. `issued` is the number of labels that have been issued so far.
+fn give_labels(
+  groups: [Group],
+  successions: [Succession],
+  archive: Archive,
+  edit issued: Int,
+) -> List<Wolf> {
+  proved require successions.all_distinct(each => each.wolf.label)
+  proved require issued >= 0 and every each in successions { each.wolf.label <= issued }
+  claim result.size == groups.size and issued >= old issued
+  claim every at, wolf in result { wolf.samples == groups[at] and wolf.label <= issued }
+  claim every at, wolf in result { has_right_label(wolf, at, successions, old issued) }
+  claim every at, wolf in result {
+    has_right_aliases(wolf, at, successions, archive.retirements)
+  }
+
+  claim result.all_distinct(wolf => wolf.label)
+
+  var wolves = List<Wolf>()
+  for at, samples in groups {
+    invariant wolves.size == at and issued >= old issued
+    invariant every i, wolf in wolves { wolf.samples == groups[i] and wolf.label <= issued }
+    invariant every i, wolf in wolves { has_right_label(wolf, i, successions, old issued) }
+    invariant every i, wolf in wolves {
+      has_right_aliases(wolf, i, successions, archive.retirements)
+    }
+
+    invariant wolves.all_distinct(wolf => wolf.label)
+
+    label = kept_label(successions, at) else issue_label(edit issued)
+    var known_as = inherited_labels(successions, archive, at, samples)
+    known_as.add(label)
+    wolves.push(Wolf { label, samples, known_as })
+  }
+
+  wolves
+}
+
+fn issue_label(edit issued: Int) -> Label {
+  issued += 1
+  issued
 }
 
 fn kept_label(successions: [Succession], at: Size) -> Label? {
@@ -339,4 +356,15 @@ fn inherited_labels(
   }
 
   labels
+}
+
+// Retires each wolf whose label none of these has kept.
+fn retire(successions: [Succession], wolves: [Wolf], date: time.Date) -> List<Retirement> {
+  successions
+    .filter(each => not wolves.any(wolf => wolf.label == each.wolf.label))
+    .map(each => Retirement {
+      date,
+      wolf: each.wolf,
+      heirs: each.heirs.map(at => wolves[at].label),
+    })
 }

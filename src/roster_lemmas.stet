@@ -41,3 +41,60 @@ proof fn holding_is_replacing(evidence: Evidence, groups: [Group], earlier: [Sam
     if share_a_sample(group, earlier) { replaces(evidence, groups, group, earlier) }
   }
 }
+
+proof fn retiring_names_heirs(
+  evidence: Evidence,
+  groups: [Group],
+  successions: [Succession],
+  wolves: [Wolf],
+  retiring: [Retirement],
+) {
+  require wolves.size == groups.size, every at, wolf in wolves { wolf.samples == groups[at] }
+  require wolves.all_distinct(wolf => wolf.label)
+  require every each in successions { lists_its_heirs(evidence, groups, each) }
+  require every retired in retiring {
+    any each in successions {
+      each.wolf == retired.wolf and retired.heirs == each.heirs.map(at => wolves[at].label)
+    }
+  }
+
+  claim every retired in retiring { names_its_heirs(evidence, groups, wolves, retired) }
+
+  prove every retired in retiring {
+    every each in successions {
+      if each.wolf == retired.wolf and retired.heirs == each.heirs.map(at => wolves[at].label) {
+        names_its_heirs(evidence, groups, wolves, retired)
+      }
+    }
+  } by {
+    labeling_names_heirs(evidence, groups, wolves, retired, each.heirs)
+  }
+}
+
+// A wolf that holds a sample of an earlier one is its heir, and so answers to its label.
+proof fn holders_inherit(
+  evidence: Evidence,
+  groups: [Group],
+  successions: [Succession],
+  wolves: [Wolf],
+) {
+  require wolves.size == groups.size, every at, wolf in wolves { wolf.samples == groups[at] }
+  require every each in successions {
+    lists_its_heirs(evidence, groups, each) and each.wolf.known_as.has(each.wolf.label)
+  }
+
+  require every at, wolf in wolves {
+    every each in successions {
+      if each.heirs.has(at) { inherits(wolf.known_as, each.wolf) }
+    }
+  }
+
+  claim every each in successions {
+    every at, wolf in wolves {
+      if share_a_sample(wolf.samples, each.wolf.samples) { wolf.known_as.has(each.wolf.label) }
+    }
+  } by {
+    holding_is_replacing(evidence, groups, each.wolf.samples)
+    prove if share_a_sample(groups[at], each.wolf.samples) { each.heirs.has(at) }
+  }
+}
