@@ -53,16 +53,14 @@ proof fn retiring_names_heirs(
   require wolves.all_distinct(wolf => wolf.label)
   require every each in successions { lists_its_heirs(evidence, groups, each) }
   require every retired in retiring {
-    any each in successions {
-      each.wolf == retired.wolf and retired.heirs == each.heirs.map(at => wolves[at].label)
-    }
+    any each in successions { is_retirement_of(retired, each, wolves) }
   }
 
   claim every retired in retiring { names_its_heirs(evidence, groups, wolves, retired) }
 
   prove every retired in retiring {
     every each in successions {
-      if each.wolf == retired.wolf and retired.heirs == each.heirs.map(at => wolves[at].label) {
+      if is_retirement_of(retired, each, wolves) {
         names_its_heirs(evidence, groups, wolves, retired)
       }
     }
@@ -96,5 +94,29 @@ proof fn holders_inherit(
   } by {
     holding_is_replacing(evidence, groups, each.wolf.samples)
     prove if share_a_sample(groups[at], each.wolf.samples) { each.heirs.has(at) }
+  }
+}
+
+// A label is only kept by its wolf's sole heir, so one that's handed to another wolf is retired.
+proof fn aliases_are_retired(
+  before: Roster,
+  successions: [Succession],
+  wolves: [Wolf],
+  retiring: [Retirement],
+) {
+  require successions.map(each => each.wolf) == before.wolves
+  require every at, wolf in wolves { has_right_label(wolf, at, successions, before.labels_issued) }
+  require every at, wolf in wolves { has_right_aliases(wolf, at, successions, before.retirements) }
+  require every each in successions { is_kept_or_retired(each.wolf, wolves, retiring) }
+  claim every wolf in wolves {
+    has_only_retired_aliases(wolf, before.retirements + retiring)
+  }
+
+  prove every each in successions {
+    every at, wolf in wolves {
+      if each.heirs.has(at) {
+        wolf.label == each.wolf.label or is_retired(retiring, each.wolf.label)
+      }
+    }
   }
 }
