@@ -47,7 +47,6 @@ proof fn looking_into_asks_the_lab(
     }
   } by {
     there_is_something_to_run(register, each.wolf, firm)
-    prove any request in wanted { is_about(request, each.wolf) or is_about(request, firm) }
   }
 }
 

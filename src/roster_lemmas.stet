@@ -18,30 +18,6 @@ proof fn one_position_is_sole_heir(
   }
 }
 
-proof fn labeling_names_heirs(
-  evidence: Evidence,
-  groups: [Group],
-  wolves: [Wolf],
-  retired: Retirement,
-  found: [Size],
-) {
-  require wolves.size == groups.size, every at, wolf in wolves { wolf.samples == groups[at] }
-  require wolves.all_distinct(wolf => wolf.label)
-  require every at in found { 0 <= at < groups.size }
-  require every at, group in groups {
-    found.has(at) == replaces(evidence, groups, group, retired.wolf.samples)
-  }
-
-  require retired.heirs == found.map(at => wolves[at].label)
-  claim names_its_heirs(evidence, groups, wolves, retired)
-}
-
-proof fn holding_is_replacing(evidence: Evidence, groups: [Group], earlier: [Sample]) {
-  claim every group in groups {
-    if share_a_sample(group, earlier) { replaces(evidence, groups, group, earlier) }
-  }
-}
-
 proof fn retiring_names_heirs(
   evidence: Evidence,
   groups: [Group],
@@ -57,16 +33,6 @@ proof fn retiring_names_heirs(
   }
 
   claim every retired in retiring { names_its_heirs(evidence, groups, wolves, retired) }
-
-  prove every retired in retiring {
-    every each in successions {
-      if is_retirement_of(retired, each, wolves) {
-        names_its_heirs(evidence, groups, wolves, retired)
-      }
-    }
-  } by {
-    labeling_names_heirs(evidence, groups, wolves, retired, each.heirs)
-  }
 }
 
 // A wolf that holds a sample of an earlier one is its heir, and so answers to its label.
@@ -92,7 +58,6 @@ proof fn holders_inherit(
       if share_a_sample(wolf.samples, each.wolf.samples) { wolf.known_as.has(each.wolf.label) }
     }
   } by {
-    holding_is_replacing(evidence, groups, each.wolf.samples)
     prove if share_a_sample(groups[at], each.wolf.samples) { each.heirs.has(at) }
   }
 }
