@@ -126,8 +126,8 @@ This gives the count as a range, with the reasons and the samples that would set
       fen  markers 4 5 6 7 8
 
 The range runs from the number of firm wolves to the number of all wolves plus the extra strays. If
-those are equal, the report says "The count isn't in doubt." But if a standing sample is *poor*, with
-one to five markers read, it says "Poor samples may hide more."
+those are equal, the report gives no range. It then says "Poor samples may hide more" if a standing
+sample is *poor*, with one to five markers read, and otherwise "The count isn't in doubt."
 
 **Doubtful wolves.** Markers are numbered from 1, and a wolf's *profile* combines its samples'
 markers. Where one wolf has the same allele twice, and another has that allele and a different one,
@@ -148,11 +148,11 @@ one that it doesn't conflict with.
 
 **Samples to run again.** Each is listed once, with all of the markers that are wanted. A confirmed
 reading is never one of them.
-- Where a doubtful and a firm wolf differ at a marker, any sample that's the only one of its wolf to
-  have that marker, and every sample that has it in a wolf that may have lost an allele there.
-- Where they don't differ, the doubtful wolf's most complete sample, for the markers that it lacks.
-- A sample that fits several wolves, for the markers at which their profiles differ.
-- Every stray and every poor sample, for the markers that it lacks.
+- A marker at which a doubtful and a firm wolf differ is wanted from any sample that's the only one of
+  its wolf to have it, and from every sample that has it in a wolf that may have lost an allele there.
+- If the two don't differ, the doubtful wolf's most complete sample is run for the markers it lacks.
+- A sample that fits two or more distinct wolves is run for the markers at which their profiles differ.
+- Every stray and every poor sample is run for the markers that it lacks.
 
 ## Limits
 
@@ -204,7 +204,7 @@ standing results are dated on one day.
 Reading the file and printing the reports are only tested, and the next section has more. The proofs
 say nothing of a run that stops with a panic, as it would if Python's answer had the wrong shape.
 
-**Filling in `*`**, for both registers, once the rows have been read and put in order
+**Filling in `*`.** This holds for both registers, once the rows have been read and put in order.
 - Each row becomes one notice, with its date, its sample and every marker that it gives, even `-`.
 - Each `*` becomes that marker of the same sample's last result, and never of a withdrawn one.
 - This step refuses the file just when a `*` or a withdrawal has no standing result to refer to.
@@ -214,21 +214,21 @@ conflict or do neither. The proofs take Python's word for that, and its comparis
 
 **Results and verdicts**
 - The register takes every notice that it's given, and holds the last one about each sample. A
-  sample *stands* unless that notice withdrew it.
+  sample stands unless that notice withdrew it.
 - No verdict is stale. Any two standing samples are judged by a verdict on their latest results, and
   a withdrawn sample matches nothing.
 
-**Wolves** (src/rules.stet has the terms)
+**Wolves**
 - No sample is in two wolves, and no wolf holds two samples that conflict.
 - No wolf holds a sample that fits another wolf.
 - Every wolf has a sample, and a chain of matches inside it links each of its samples to the others.
-- Matching samples are only in different wolves if those wolves conflict.
+- Matching samples are only in different wolves if those wolves are distinct.
 - No wolf holds a sample that was withdrawn, or has too few markers. Any other sample is only left
-  out if it fits two wolves that conflict, or is tangled. A tangle can leave a wolf uncounted.
+  out if it fits two distinct wolves, or is tangled. A tangle can leave a wolf uncounted.
 - A sample is listed as unresolved if it stands and is in no wolf, and only then.
 - Each day's wolves are grouped afresh, with no regard to yesterday's, and the grouping always ends.
 
-**Labels**, within one run. Nothing is proved of a label from one run to the next.
+**Labels.** This holds within one run. Nothing is proved of a label from one run to the next.
 
 At each regrouping, a wolf is *replaced* by the wolves that hold its samples, or if none does, by
 those that its samples fit. If there are none of those either, its label may lead to no wolf.
@@ -247,14 +247,15 @@ those that its samples fit. If there are none of those either, its label may lea
   matched up if a chain of shared samples links them, and only then.
 - Where animals don't match one to one, the differences add up to the difference in head counts.
 
-**The doubts** (src/profile.stet has the terms). The range itself is only tested.
+**The doubts.** The range itself is only tested.
 - Each wolf is either firm or doubtful, and is judged by its samples' standing results.
 - Any two firm wolves are well apart. Each doubtful wolf is listed with just the firm wolves that it
   isn't well apart from, and there's at least one. Wolves that differ at three markers at most, each
   where one may have lost an allele, are never both firm.
-- For each such pair, the lab is asked for a sample of one wolf or the other. That it's asked for the
-  right markers is only tested. This proof assumes two things of Python: results that differ nowhere
-  don't conflict, and they match if one is complete and the other has enough markers.
+- For each doubtful wolf and each firm one that it may be, the lab is asked for a sample of one or the
+  other. That it's asked for the right markers is only tested. This proof assumes two things of
+  Python: results that differ nowhere don't conflict, and they match if one is complete and the other
+  has enough markers.
 - The lab is asked for every marker that a poor sample lacks. While one stands, the count is never
   judged to be beyond doubt. Putting that judgment into words is only tested.
 - A withdrawn sample is never asked for, and nor is a confirmed reading. No report asks for a sample
@@ -265,30 +266,47 @@ those that its samples fit. If there are none of those either, its label may lea
 
 ## What's only tested
 
-- The Python code and its glue, including that a verdict depends on its two results alone.
-- That no sample is tangled without need. The proofs allow a wolf to go uncounted while the samples
-  that fit it are given to others. The tests rule that out for every set of five samples, and for
-  chains of up to seven. With more, the search sometimes misses the better grouping.
-- That the order of arrival doesn't change the wolves. The proofs stop short of two things that it
-  needs: that samples are ranked by completeness and then by name, and that the grouping ignores
-  their numbers.
-- That each merge and split names the notices behind it. A test replays the day without each notice
-  that wasn't named, and expects the same outcome. It skips a notice if the result that it replaced
-  would match another of that day's.
-- That notices are taken a day at a time, and that the labels are updated once a day, by that day's
-  verdicts.
-- The reason that's given for an unresolved sample.
-- The rest of the doubts: the order in which wolves and strays are taken, the ends of the range, and
-  just which samples and markers are asked for. The whole report is compared with a plain version's.
-- That the order of arrival changes nothing in the doubts but the labels.
-- Feeding the old register, and turning the wolves into lists of names for the matchup.
-- That a file with `*` gives the same notices as that file written out. The commands see nothing
-  else of it. The proofs leave out reading each row, and sorting the rows by date and file order.
-- That `!` changes nothing in `list`, `compare` or `trace`, and that a lab that answers every request
-  runs out of them.
-- Reading files, inventing winters, and that the reports print all of this faithfully.
+These aren't proved, so only the tests check them.
+- The Python code and its glue work as described, and a verdict depends on its two results alone.
+- A sample that has a marker is poor just when Python finds too few to match it.
+- No sample is tangled without need. The proofs allow a wolf to go uncounted while the samples that
+  fit it are given to others. The tests rule that out for every set of five samples, and for chains of
+  up to seven. With more, the search sometimes misses the better grouping.
+- The order of arrival changes nothing in the wolves or the doubts but the labels. The proofs stop
+  short of two things that this needs: that samples are ranked by completeness and then by name, and
+  that the grouping ignores their numbers.
+- Each merge and split names the notices behind it. A test replays the day without each notice that
+  wasn't named, and expects the same outcome. It skips a notice if the result that it replaced would
+  match another of that day's.
+- Notices are taken a day at a time, and the labels are updated once a day, by that day's verdicts.
+- Each unresolved sample is given the right reason.
+- The doubts take wolves and strays in the right order, give the right range, and ask for just the
+  right samples and markers. The whole report is compared with a plain version's.
+- The old register is fed every notice, and the matchup is given each wolf's samples.
+- A file with `*` gives the same notices as that file written out, and the commands see nothing else
+  of it. The proofs leave out reading each row, and sorting the rows by date and file order.
+- A `!` changes nothing in `list`, `compare` or `trace`, and a lab that answers every request runs out
+  of them.
+- Files are read and winters are invented as described, and the reports print all of this faithfully.
 
 The random tests use winters of up to 40 samples that are made to be ambiguous, and invented ones of
 two packs. test/national_winter.py checks the built program's output on 2,700 samples.
 test/several_winters.py times every command on four smaller winters, and slow/national_winters.sh does
 so at full size.
+
+## Working on it
+
+Run `sh .ci/run` to prove the claims and run the tests. The code is in src/, and begins at main.stet.
+
+| Job | Modules |
+|-|-|
+| Reading or inventing a winter | winter, marker_syntax, markers, invent |
+| Asking Python | legacy, verdicts, transcript, evidence |
+| Grouping the samples | register, ledger, grouping, draft |
+| Labeling the wolves | roster, archive, index |
+| Comparing the registers | season, matchup |
+| Weighing the doubts | doubts, firmness, strays, reruns, profile, difference, selection |
+| Printing | report |
+
+A term that checks a function has that function's name, and is written separately from it. Those terms
+are in rules.stet and profile.stet. The files that end in _lemmas.stet hold only proofs.
