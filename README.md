@@ -194,10 +194,10 @@ gets a sixth marker or is withdrawn.
 into W1 when b was revised and b was revised".
 
 **A file of several winters takes minutes.** One winter of Scandinavia's size (`--packs 70`, with 2,700
-samples) takes 6 to 8 seconds, and twice the samples take about four times as long. A file with four
-such winters takes about 95 seconds, or 110 for `compare`, which also runs the old register. Most of
-that is Python comparing each result with all of the others, which takes 70 seconds even if the
-standing results are dated on one day.
+samples) takes 6 to 10 seconds, and twice the samples take about four times as long. A file with four
+such winters takes about 100 seconds, or two minutes for `compare`, which also runs the old register.
+Most of that is Python comparing each result with all of the others, which takes 70 seconds even if
+the standing results are dated on one day.
 
 ## What's proved
 
